@@ -1,0 +1,84 @@
+// The search for one fund's rate.
+import ./billing { Rate, Rules, exact_charge }
+import ./money { Amount, Cents }
+
+// The taxable value of each parcel. With nothing to tax, no rate could raise anything.
+pub type Base = List<Amount> where it.any(taxable => taxable > 0)
+
+// A fund's rate, and what the bills add up to at that rate.
+pub data Levy {
+  rate: Rate,
+  revenue: Cents,
+  rate_needed: Rate,  // This is above `rate` if the ceiling got in the way.
+}
+
+pub spec fn exact_revenue(rules: Rules, base: [Amount], rate: Int) -> Int {
+  base.sum(taxable => exact_charge(rules, taxable, rate))
+}
+
+// Adds up every parcel's rounded charge. The rate times the whole base would be a different sum.
+pub fn revenue_at(rules: Rules, base: [Amount], rate: Rate) -> Cents {
+  claim result == exact_revenue(rules, base, rate)
+
+  base.sum(taxable => rules.charge(taxable, rate))
+}
+
+proof fn revenue_grows_with_rate(rules: Rules, base: [Amount], rate: Int, higher_rate: Int) {
+  require 0 <= rate <= higher_rate
+  claim exact_revenue(rules, base, rate) <= exact_revenue(rules, base, higher_rate)
+
+  prove every taxable in base {
+    exact_charge(rules, taxable, rate) <= exact_charge(rules, taxable, higher_rate)
+  } by {
+    billing.more_never_pays_less(rules, taxable, rate, taxable, higher_rate)
+  }
+}
+
+// Doubles a rate until it's enough, and then bisects. That finds the lowest one because revenue
+// never falls as the rate rises.
+fn lowest_rate(rules: Rules, base: Base, need: Amount) -> Rate {
+  claim exact_revenue(rules, base, result) >= need
+  claim result == 0 or exact_revenue(rules, base, result - 1) < need
+
+  var low: Rate = 0, high: Rate = 0
+  while revenue_at(rules, base, high) < need {
+    invariant low <= high and (low == 0 or exact_revenue(rules, base, low - 1) < need)
+
+    low = high + 1
+    high = 2 * high + 1
+  }
+
+  while low < high {
+    invariant low <= high and (low == 0 or exact_revenue(rules, base, low - 1) < need)
+    invariant exact_revenue(rules, base, high) >= need
+
+    middle = (low + high) / 2
+    if revenue_at(rules, base, middle) < need { low = middle + 1 } else { high = middle }
+  }
+
+  high
+}
+
+// Says that this is the right levy for a fund with this need and ceiling.
+pub spec fn Levy.is_right(self, rules: Rules, base: [Amount], need: Int, ceiling: Rate?) -> Bool {
+  @revenue == exact_revenue(rules, base, @rate)
+    and (@revenue >= need or ceiling == @rate)
+    and (if ceiling is some(limit) { @rate <= limit })
+    and every lower in 0..@rate { exact_revenue(rules, base, lower) < need }
+}
+
+pub fn set_levy(rules: Rules, base: Base, need: Amount, ceiling: Rate?) -> Levy {
+  claim result.is_right(rules, base, need, ceiling)
+  claim (result.revenue < need) == (result.rate < result.rate_needed)
+
+  // A fund that needs nothing taxes nobody.
+  claim if need == 0 { result.rate == 0 }
+
+  rate_needed = lowest_rate(rules, base, need)
+  prove every lower in 0..rate_needed { exact_revenue(rules, base, lower) < need } by {
+    revenue_grows_with_rate(rules, base, lower, rate_needed - 1)
+  }
+
+  rate = min(rate_needed, ceiling else rate_needed)
+  Levy { rate, revenue: revenue_at(rules, base, rate), rate_needed }
+}
