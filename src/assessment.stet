@@ -2,7 +2,7 @@
 import ./billing
 import ./money { Amount }
 
-type FourPlaces = Decimal(4)
+pub type FourPlaces = Decimal(4)
 pub type Percent = FourPlaces where 0 <= it <= 100, "must be from 0 to 100"
 
 const hundred_percent = 1_000_000  // In a Percent's units.

@@ -1,0 +1,62 @@
+const sample = """
+  \{
+    "town": "Alder", "rate_per": 100, "rate_decimals": 3, "round_to": "dollar", "installments": 4,
+    "classes": [\{"name": "Home"}, \{"name": "Farm", "assessed_percent": 62.5}],
+    "exemptions": [\{"name": "Homestead", "amount": 25000}, \{"name": "Veteran", "percent": 15}],
+    "funds": [\{"name": "General", "needs": 900.5}, \{"name": "Roads", "needs": 0, "ceiling": 1.2349}]
+  }
+  """
+
+// The message that the sample is refused with, after one edit.
+fn refusal(from: Str, to: Str) -> Text {
+  _ = read_budget(sample.replace(from, to)) catch e { return e.message }
+  "accepted"
+}
+
+test "every part of a budget is read" {
+  expect read_budget(sample) == Budget {
+    town: "Alder",
+    rules: Rules { per: 100, decimals: 3, rounding: :dollar },
+    installments: 4,
+    classes: [Class { name: "Home", assessed_at: 100 }, Class { name: "Farm", assessed_at: 62.5 }],
+    exemptions: [
+      Exemption { name: "Homestead", relief: :amount(25_000_00) },
+      Exemption { name: "Veteran", relief: :percent(15) },
+    ],
+    funds: [
+      Fund { name: "General", need: 900_50, ceiling: none },
+      Fund { name: "Roads", need: 0, ceiling: 1_234 },
+    ],
+  }
+}
+
+test "by default, rates are per 1,000 and bills are to the cent and paid at once" {
+  budget = read_budget(
+    `{"town": "", "rate_decimals": 2, "classes": [], "funds": [{"name": "A", "needs": 1}]}`
+  )
+  expect budget.rules == Rules { per: 1000, decimals: 2, rounding: :cent }
+  expect budget.installments == 1
+}
+
+test "a bad number or a misspelled key is refused, with its place" {
+  expect refusal(`"Farm",`, `"Farm"`).contains("line 3")
+  expect refusal("900.5", "-1") == `"funds[0].needs": must be from 0 to a trillion`
+  expect refusal("900.5", "900.505")
+    == `"funds[0].needs": must have at most 2 digits after the point`
+  expect refusal("1.2349", "-1") == `"funds[1].ceiling": can't be negative`
+  expect refusal("62.5", "101") == `"classes[1].assessed_percent": must be from 0 to 100`
+  expect refusal(`per": 100`, `per": 10`) == `"rate_per": must be 100 or 1000`
+  expect refusal(`decimals": 3`, `decimals": 7`) == `"rate_decimals": must be 0 to 6`
+  expect refusal(`ments": 4`, `ments": 0`) == `"installments": must be 1 to 365`
+  expect refusal("ceiling", "cieling")
+    == `"funds[1]": line 5: cieling isn't allowed here. Did you mean ceiling?`
+}
+
+test "names have to be usable, and an exemption has to be of one kind" {
+  expect refusal("Roads", "general") == `fund "general" is listed twice`
+  expect refusal("Farm", " ") == "every class needs a name"
+  expect refusal("Veteran", "Homestead") == `exemption "Homestead" is listed twice`
+  expect refusal("Veteran", "A;B").ends_with("can't contain a semicolon")
+  expect refusal(`, "percent": 15`, each("", `, "percent": 15, "amount": 1`))
+    == `exemption "Veteran" needs either an amount or a percent`
+}
