@@ -1,0 +1,50 @@
+import ./billing { Rules }
+import ./budget { Class, Exemption }
+
+const town = Budget {
+  town: "Alder",
+  rules: Rules { per: 1000, decimals: 2, rounding: :cent },
+  installments: 1,
+  classes: [Class { name: "Home", assessed_at: 100 }, Class { name: "Farm", assessed_at: 50 }],
+  exemptions: [
+    Exemption { name: "Homestead", relief: :amount(25_000_00) },
+    Exemption { name: "Veteran", relief: :percent(10) },
+  ],
+  funds: [],
+}
+
+fn refusal(rows: Str, header: Str = "parcel,class,value,exemptions") -> Text {
+  _ = read_roll("{header}\n{rows}", town) catch e { return e.message }
+  "accepted"
+}
+
+test "a spreadsheet's export is read, with columns of its own" {
+  text = "\u{feff}Owner, Parcel ,Class,Value,Exemptions\r\n"
+    + "Ann,1,home,\"$200,000\",Homestead; veteran\r\n,,,,\r\nBo, 2 ,Farm,80000.50,\r\n"
+  expect read_roll(text, town) == [
+    Parcel { id: "1", class: 0, value: 200_000_00, taxable: 155_000_00 },
+    Parcel { id: "2", class: 1, value: 80_000_50, taxable: 40_000_25 },
+  ]
+}
+
+test "a mistake in a row is refused, with its line" {
+  expect refusal("a,Home,1,\nA,Home,1,") == `line 3: parcel "A" is listed twice`
+  expect refusal(",Home,1,") == "line 2: every parcel needs a name"
+  expect refusal("a,Shop,1,") == `line 2: the budget has no class named "Shop"`
+  expect refusal("a,Home,1,Senior") == `line 2: the budget has no exemption named "Senior"`
+  expect refusal("a,Home,1,Veteran;veteran") == `line 2: exemption "veteran" is listed twice`
+  expect refusal("a,Home,-1,")
+    == `line 2: the value "-1" isn't dollars and cents from 0 to a trillion`
+}
+
+test "a comma that splits a value, or a missing column, is refused" {
+  expect refusal("a,Home,250,000,")
+    == "a row has a different number of cells than the header, on line 2"
+  expect refusal("a,Home,1,", header: "parcel,class,value,exemption")
+    == "exemptions: there's no column with this name (no field matches 'exemption'), on line 2"
+}
+
+test "a roll with nothing to tax is refused" {
+  expect refusal(each("", "a,Home,0,", "a,Home,25000,Homestead"))
+    == "no parcel has any taxable value"
+}
