@@ -1,0 +1,77 @@
+// A rate for every fund, and the bills that follow from them.
+import ./billing { Rules, exact_charge }
+import ./budget { Budget, Fund }
+import ./installments
+import ./levy { Base, Levy, exact_revenue }
+import ./money { Amount, Cents }
+import ./roll { Parcel, Roll }
+
+pub data FundLevy { fund: Fund, levy: Levy }
+
+pub fn FundLevy.surplus(self) -> Cents { @levy.revenue - @fund.need }
+
+pub fn FundLevy.is_short(self) -> Bool { @levy.revenue < @fund.need }
+
+pub type Plan {
+  pub readonly rules: Rules,
+  pub readonly installments: installments.Count,
+  pub readonly base: Base,
+  pub readonly funds: List<FundLevy>,
+}
+  claim every line in @funds {
+    line.levy.is_right(@rules, @base, line.fund.need, line.fund.ceiling)
+  }
+
+// `charges` has one for each fund, in the budget's order.
+pub data Bill { charges: List<Cents>, total: Cents, installments: List<Cents> }
+
+fn levy_for(fund: Fund, rules: Rules, base: Base) -> FundLevy {
+  FundLevy { fund, levy: levy.set_levy(rules, base, fund.need, fund.ceiling) }
+}
+
+pub fn Plan.new(budget: Budget, roll: Roll) -> Plan {
+  claim result.rules == budget.rules and result.installments == budget.installments
+  claim result.base == roll.map(parcel => parcel.taxable)
+  claim result.funds.map(line => line.fund) == budget.funds
+
+  base: Base = roll.map(parcel => parcel.taxable)
+  funds = budget.funds.map(fund => levy_for(fund, budget.rules, base))
+  Plan { rules: budget.rules, installments: budget.installments, base, funds }
+}
+
+pub fn Plan.rate(self) -> i128 { @funds.sum(line => line.levy.rate) }
+
+pub fn Plan.need(self) -> Cents { @funds.sum(line => i128(line.fund.need)) }
+
+pub fn Plan.is_short(self) -> Bool { @funds.any(line => line.is_short()) }
+
+spec fn Plan.exact_bill(self, taxable: Int) -> Int {
+  @funds.sum(line => exact_charge(@rules, taxable, line.levy.rate))
+}
+
+pub fn Plan.revenue(self) -> Cents {
+  claim result == @base.sum(taxable => @exact_bill(taxable))
+
+  proof sum_by_rows_or_columns(
+    @base,
+    @funds,
+    (taxable, line) => exact_charge(@rules, taxable, line.levy.rate),
+    taxable => @exact_bill(taxable),
+    line => line.levy.revenue,
+  )
+  @funds.sum(line => line.levy.revenue)
+}
+
+pub fn Plan.bill(self, taxable: Amount) -> Bill {
+  claim result.total == @exact_bill(taxable)
+  claim result.charges.size == @funds.size and result.charges.sum() == result.total
+  claim every at, line in @funds {
+    result.charges[at] == exact_charge(@rules, taxable, line.levy.rate)
+  }
+
+  claim result.installments.size == @installments and result.installments.sum() == result.total
+
+  charges = @funds.map(line => @rules.charge(taxable, line.levy.rate))
+  total = charges.sum()
+  Bill { charges, total, installments: installments.split(total, @installments) }
+}

@@ -1,0 +1,23 @@
+// Two equal parcels, so that each cent of a rate raises $2.
+fn plan_for(funds: [Fund]) -> Plan {
+  rules = Rules { per: 1000, decimals: 2, rounding: :cent }
+  budget = Budget { town: "", rules, installments: 3, classes: [], exemptions: [], funds }
+  parcel = Parcel { id: "a", class: 0, value: 100_000_00, taxable: 100_000_00 }
+  Plan.new(budget, [parcel, Parcel { ..parcel, id: "b" }])
+}
+
+const general = Fund { name: "General", need: 1_001_00, ceiling: none }
+const roads = Fund { name: "Roads", need: 500_00, ceiling: 2_00 }
+
+test "each fund has its own rate, and a bill has a line for each" {
+  plan = plan_for([general, roads])
+  expect plan.rate() == 7_01 and plan.need() == 1_501_00 and plan.revenue() == 1_402_00
+  expect plan.funds.map(line => line.surplus()) == [1_00, -100_00]
+  expect plan.bill(100_000_00)
+    == Bill { charges: [501_00, 200_00], total: 701_00, installments: [233_67, 233_67, 233_66] }
+}
+
+test "one fund's surplus doesn't cover another's shortfall" {
+  expect not plan_for([general]).is_short()
+  expect plan_for([general, Fund { ..roads, need: 400_01 }]).is_short()
+}
