@@ -2,6 +2,7 @@
 import cli
 import io
 import system
+import ./bills_csv
 import ./budget_file
 import ./mistake { Mistake }
 import ./plan { Plan }
@@ -11,6 +12,7 @@ import ./roll
 // Finds the lowest printable property tax rates that fund a budget.
 type Command =
   | rates(budget: cli.File, parcels: cli.File)  // print the rates and the surplus
+  | bills(budget: cli.File, parcels: cli.File)  // print every bill and its installments, as CSV
 
 Command is cli.Cli
 
@@ -26,13 +28,23 @@ fn read_text(file: cli.File) -> Text {
 }
 
 fn run(command: Command) -> Outcome {
-  :rates(budget_name, roll_name) = command
+  (budget_name, roll_name) = match command {
+    :rates(budget, parcels) | :bills(budget, parcels) => (budget, parcels)
+  }
+
   budget_text = read_text(budget_name)
   budget = budget_file.read_budget(budget_text) catch e { fail e.at(budget_name.text()) }
   roll_text = read_text(roll_name)
   parcels = roll.read_roll(roll_text, budget) catch e { fail e.at(roll_name.text()) }
   plan = Plan.new(budget, parcels)
-  io.with_stdout(print => print(report.hearing_report(budget, parcels, plan)))
+  match command {
+    :rates(..) => io.with_stdout(print => print(report.hearing_report(budget, parcels, plan)))
+    :bills(..) => {
+      io.with_stdout(print => bills_csv.write_bills(budget, parcels, plan, print))
+      if plan.is_short() { io.print_error(report.shortfalls(plan).trim_end()) }
+    }
+  }
+
   if plan.is_short() { :short } else { :funded }
 }
 

@@ -57,6 +57,38 @@ test "a fund that's held back by its ceiling is reported, with exit code 1" with
   })
 }
 
+test "the bills have a column for each fund and each installment" with scenarios {
+  in_town(() => {
+    expect run_command("bills budget parcels") == CommandResult {
+      stdout: """
+        Parcel,Class,Value,Taxable,General tax,Roads tax,Bill,Installment 1,Installment 2
+        1 Elm,Home,100000.00,80000.00,799.20,320.00,1119.20,559.60,559.60
+        2 Elm,Home,130000.00,130000.00,1298.70,520.00,1818.70,909.35,909.35
+        3 Elm,Home,90000.00,0.00,0.00,0.00,0.00,0.00,0.00
+        Hill Farm,Farm,81000.00,40500.00,404.60,162.00,566.60,283.30,283.30
+
+        """,
+    }
+  })
+}
+
+test "bills that leave a fund short come with a warning" with scenarios {
+  in_town(() => {
+    write_file("budget", budget_json.replace(`"ceiling": 5`, `"ceiling": 3`))
+    run = run_command("bills budget parcels")
+    expect run.exit_code == 1 and run.stdout.lines().size == 5
+    expect run.stderr
+      == "Roads is $248.50 short: it needs a rate of 4.00, and its ceiling allows 3.00.\n"
+  })
+}
+
+test "a parcel's name can't run as a formula in a spreadsheet" with scenarios {
+  in_town(() => {
+    write_file("parcels", parcels_csv.replace("1 Elm", "=1+1"))
+    expect run_command("bills budget parcels").stdout.contains("'=1+1")
+  })
+}
+
 test "a mistake is reported with its file" with scenarios {
   in_town(() => {
     expect run_command("rates budget lost") == refused("lost: no such file or folder")
@@ -71,7 +103,7 @@ test "a mistake is reported with its file" with scenarios {
 test "a name can't send control codes to the terminal" with scenarios {
   in_town(() => {
     write_file("budget", budget_json.replace("Alder", `\u001b[2J`).replace("General", `\u001b[2J`))
-    run = run_command("rates budget parcels")
+    run = run_command("{each("rates", "bills")} budget parcels")
     expect run.exit_code == 0 and not run.stdout.contains("\u{1b}")
   })
 }
