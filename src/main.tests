@@ -28,7 +28,7 @@ fn refused(message: Str) -> CommandResult {
   CommandResult { exit_code: 2, stderr: "taxrate: {message}\n" }
 }
 
-test "the report gives each fund's rate and surplus" with scenarios {
+test "the report gives each fund's rate and surplus, and the typical bills" with scenarios {
   in_town(() => {
     expect run_command("rates budget parcels") == CommandResult {
       stdout: """
@@ -40,6 +40,10 @@ test "the report gives each fund's rate and surplus" with scenarios {
         General   9.99  $2,500.00  $2,502.50    $2.50
         Roads     4.00  $1,000.00  $1,002.00    $2.00
         Total    13.99  $3,500.00  $3,504.50    $4.50
+
+        Typical property  Parcel           Value     Taxable       Bill
+        Home              1 Elm      $100,000.00  $80,000.00  $1,119.20
+        Farm              Hill Farm   $81,000.00  $40,500.00    $566.60
 
         """,
     }

@@ -4,7 +4,8 @@ import unicode { Align }
 import ./budget { Budget }
 import ./money { dollars }
 import ./plan { FundLevy, Plan }
-import ./roll { Roll }
+import ./roll { Parcel, Roll }
+import ./typical
 
 // The first `labels` columns are aligned left, and the figures after them right.
 fn table_of(rows: [List<Text>], labels: Int) -> Text {
@@ -65,7 +66,27 @@ pub fn shortfalls(plan: Plan) -> Text {
   text
 }
 
+fn typical_table(budget: Budget, plan: Plan, examples: [Parcel]) -> Text {
+  var rows: List<List<Text>> = [["Typical property", "Parcel", "Value", "Taxable", "Bill"]]
+  for parcel in examples {
+    rows.push([
+      budget.classes[parcel.class].name,
+      parcel.id,
+      dollars(parcel.value),
+      dollars(parcel.taxable),
+      dollars(plan.bill(parcel.taxable).total),
+    ])
+  }
+
+  table_of(rows, labels: 2)
+}
+
 pub fn hearing_report(budget: Budget, roll: Roll, plan: Plan) -> Text {
-  sections: List<Text> = [heading(budget, roll), rate_table(plan) + shortfalls(plan)]
+  examples = typical.typical_parcels(roll, budget.classes.size)
+  sections: List<Text> = [
+    heading(budget, roll),
+    rate_table(plan) + shortfalls(plan),
+    typical_table(budget, plan, examples),
+  ]
   sections.join("\n")
 }
