@@ -2,12 +2,19 @@
 import ./assessment { Percent, Relief }
 import ./billing { Rate, Rules }
 import ./installments
-import ./money { Amount }
+import ./mistake { Mistake }
+import ./money { Amount, Cents }
 import ./names { Names }
 
 pub data Class { name: Text, assessed_at: Percent }
 pub data Exemption { name: Text, relief: Relief }
 pub data Fund { name: Text, need: Amount, ceiling: Rate? }
+
+// Adds `cents` to what a fund needs, or cuts it if that's negative. `fund` is a position in the
+// budget's funds.
+pub data Change { fund: Size, cents: Cents }
+
+pub data Amendment { name: Text, changes: List<Change> }
 
 pub data Budget {
   town: Text,
@@ -16,6 +23,7 @@ pub data Budget {
   classes: List<Class>,
   exemptions: List<Exemption>,
   funds: List<Fund>,
+  amendments: List<Amendment> = [],  // These are only proposed, so `funds` leaves them out.
 }
 
 // Each of these fails if a name is blank or repeated.
@@ -26,3 +34,38 @@ pub fn Budget.exemption_names(self) -> Names {
 }
 
 pub fn Budget.fund_names(self) -> Names { Names.of("fund", @funds.map(fund => fund.name)) }
+
+pub fn Budget.amendment_names(self) -> Names {
+  Names.of("amendment", @amendments.map(amendment => amendment.name))
+}
+
+pub fn net_change(changes: [Change], fund: Size) -> Cents {
+  changes.sum(change => if change.fund == fund { change.cents } else { 0 })
+}
+
+// Only a fund's net change has to be possible, so the order of the changes doesn't matter.
+pub fn amend(funds: [Fund], changes: [Change]) -> List<Fund> {
+  claim succeeds
+    == every at, fund in funds { 0 <= fund.need + net_change(changes, at) <= money.max_amount }
+  claim if succeeds {
+    result.size == funds.size and every at, fund in funds {
+      result[at].need == fund.need + net_change(changes, at)
+        and result[at].name == fund.name
+        and result[at].ceiling == fund.ceiling
+    }
+  }
+
+  var amended = List<Fund>()
+  for at, fund in funds {
+    need = fund.need + net_change(changes, at)
+    if not (0 <= need <= money.max_amount) {
+      fail Mistake {
+        message: "{fund.name} would need {money.dollars(need)}, which isn't from 0 to a trillion",
+      }
+    }
+
+    amended.push(Fund { ..fund, need: Int(need) })
+  }
+
+  amended
+}

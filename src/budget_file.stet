@@ -2,9 +2,10 @@
 import json { Json }
 import ./assessment { Percent }
 import ./billing { Decimals, Rate, Rounding, Rules }
-import ./budget { Budget, Class, Exemption, Fund }
+import ./budget { Amendment, Budget, Change, Class, Exemption, Fund, amend }
 import ./installments
 import ./mistake { Mistake }
+import ./names { Names }
 
 type TwoPlaces = Decimal(2)
 type SixPlaces = Decimal(6)
@@ -18,6 +19,7 @@ type ExemptionName = Text where not it.contains(";"), "can't contain a semicolon
 data ClassEntry { name: Text, assessed_percent: Percent = 100 }
 data ExemptionEntry { name: ExemptionName, amount: Dollars?, percent: Percent? }
 data FundEntry { name: Text, needs: Dollars, ceiling: Ceiling? }
+data AmendmentEntry { name: Text, changes: Map<Text, TwoPlaces> }
 
 data BudgetFile is Json {
   town: Text,
@@ -28,6 +30,7 @@ data BudgetFile is Json {
   classes: List<ClassEntry>,
   exemptions: List<ExemptionEntry> = [],
   funds: FundEntries,
+  amendments: List<AmendmentEntry> = [],
 }
 
 // A ceiling may be stated with more decimals than a rate can have.
@@ -50,10 +53,20 @@ fn FundEntry.fund(self, decimals: Decimals) -> Fund {
   Fund { name: @name, need: @needs.units, ceiling }
 }
 
+fn AmendmentEntry.amendment(self, funds: [Fund], fund_names: Names) -> Amendment {
+  var changes = List<Change>()
+  for fund, amount in @changes {
+    changes.push(Change { fund: fund_names.position(fund), cents: amount.units })
+  }
+
+  _ = amend(funds, changes)  // Each has to be possible by itself.
+  Amendment { name: @name, changes }
+}
+
 pub fn read_budget(text: Str) -> Budget {
   // Strict, since a misspelled "ceiling" that was skipped would let a rate go over it.
   file = json.decode_strict<BudgetFile>(text) catch e { fail Mistake { message: "{e}" } }
-  budget = Budget {
+  var budget = Budget {
     town: file.town,
     rules: Rules { per: file.rate_per, decimals: file.rate_decimals, rounding: file.round_to },
     installments: file.installments,
@@ -65,8 +78,17 @@ pub fn read_budget(text: Str) -> Budget {
     funds: file.funds.map(entry => entry.fund(file.rate_decimals)),
   }
 
+  fund_names = budget.fund_names()
+  for entry in file.amendments {
+    amendment = entry.amendment(budget.funds, fund_names) catch e {
+      fail e.at("amendment \"{entry.name}\"")
+    }
+
+    budget.amendments.push(amendment)
+  }
+
   _ = budget.class_names()
   _ = budget.exemption_names()
-  _ = budget.fund_names()
+  _ = budget.amendment_names()
   budget
 }

@@ -3,7 +3,8 @@ const sample = """
     "town": "Alder", "rate_per": 100, "rate_decimals": 3, "round_to": "dollar", "installments": 4,
     "classes": [\{"name": "Home"}, \{"name": "Farm", "assessed_percent": 62.5}],
     "exemptions": [\{"name": "Homestead", "amount": 25000}, \{"name": "Veteran", "percent": 15}],
-    "funds": [\{"name": "General", "needs": 900.5}, \{"name": "Roads", "needs": 0, "ceiling": 1.2349}]
+    "funds": [\{"name": "General", "needs": 900.5}, \{"name": "Roads", "needs": 0, "ceiling": 1.2349}],
+    "amendments": [\{"name": "Plow", "changes": \{"roads": 80, "General": -0.5}}]
   }
   """
 
@@ -26,6 +27,12 @@ test "every part of a budget is read" {
     funds: [
       Fund { name: "General", need: 900_50, ceiling: none },
       Fund { name: "Roads", need: 0, ceiling: 1_234 },
+    ],
+    amendments: [
+      Amendment {
+        name: "Plow",
+        changes: [Change { fund: 1, cents: 80_00 }, Change { fund: 0, cents: -50 }],
+      },
     ],
   }
 }
@@ -59,4 +66,14 @@ test "names have to be usable, and an exemption has to be of one kind" {
   expect refusal("Veteran", "A;B").ends_with("can't contain a semicolon")
   expect refusal(`, "percent": 15`, each("", `, "percent": 15, "amount": 1`))
     == `exemption "Veteran" needs either an amount or a percent`
+}
+
+test "an amendment has to name real funds, and can't cut more than they need" {
+  expect refusal("roads", "Parks") == `amendment "Plow": the budget has no fund named "Parks"`
+  expect refusal("-0.5", "-900.5") == "accepted"
+  expect refusal("-0.5", "-900.51")
+    == `amendment "Plow": General would need -$0.01, which isn't from 0 to a trillion`
+  expect refusal("roads", "General") != "accepted"
+  expect refusal(`"amendments": [`, `"amendments": [{"name": "plow", "changes": {}},`)
+    == `amendment "Plow" is listed twice`
 }

@@ -39,6 +39,29 @@ pub fn Plan.new(budget: Budget, roll: Roll) -> Plan {
   Plan { rules: budget.rules, installments: budget.installments, base, funds }
 }
 
+// The plan for the same town with these funds, such as the amended ones. Only a fund that differs
+// is searched again.
+pub fn Plan.with_funds(self, funds: [Fund]) -> Plan {
+  require funds.size == @funds.size
+  claim result.rules == @rules and result.installments == @installments and result.base == @base
+  claim result.funds.map(line => line.fund) == funds
+
+  lines = List.filled_by(funds.size, at => {
+    if funds[at] == @funds[at].fund { @funds[at] } else { levy_for(funds[at], @rules, @base) }
+  })
+
+  Plan { ..self, funds: lines }
+}
+
+// However two plans were reached, the same town and funds give the same rates and revenue. So
+// what's shown for an amendment is what its adoption brings.
+pub proof fn same_funds_give_same_levies(a: Plan, b: Plan, at: Int) {
+  require a.rules == b.rules, a.base == b.base
+  require 0 <= at < a.funds.size, at < b.funds.size, a.funds[at].fund == b.funds[at].fund
+  claim a.funds[at].levy.rate == b.funds[at].levy.rate
+  claim a.funds[at].levy.revenue == b.funds[at].levy.revenue
+}
+
 pub fn Plan.rate(self) -> i128 { @funds.sum(line => line.levy.rate) }
 
 pub fn Plan.need(self) -> Cents { @funds.sum(line => i128(line.fund.need)) }
