@@ -119,3 +119,68 @@ test "a reader that goes away ends the tool with 141" with scenarios {
     expect process.wait_for_exit(1m) == 141
   })
 }
+
+// Each is a name, a fund and an amount.
+fn propose(amendments: [(Str, Str, Int)]) {
+  entries = amendments.map(
+    ((name, fund, amount)) => "\{\"name\": \"{name}\", \"changes\": \{\"{fund}\": {amount}}}"
+  )
+  write_file(
+    "budget",
+    budget_json.replace(`"funds"`, "\"amendments\": [{entries.join(",")}], \"funds\""),
+  )
+}
+
+// What the report says after its first amendment's "== ".
+fn amendments_in(run: CommandResult) -> Text { run.stdout.cut_text("== ").1 else "" }
+
+test "each amendment is shown alone, and then all of them together" with scenarios {
+  in_town(() => {
+    propose([("Snowplow", "Roads", 300), ("No fireworks", "General", -100)])
+    run = run_command("rates budget parcels")
+    expect run.exit_code == 0  // The shortfall is only in a proposal.
+    expect amendments_in(run) == """
+      Amendment: Snowplow ==
+      Fund      Needs  New rate  Change     Raises  Surplus
+      Roads  +$300.00      5.00   +1.00  $1,252.50  -$47.50
+      Total  +$300.00     14.99   +1.00  $3,755.00  -$45.00
+      Roads is $47.50 short: it needs a rate of 5.19, and its ceiling allows 5.00.
+
+      Typical property   New bill   Change
+      Home              $1,199.20  +$80.00
+      Farm                $607.10  +$40.50
+
+      == Amendment: No fireworks ==
+      Fund        Needs  New rate  Change     Raises  Surplus
+      General  -$100.00      9.59   -0.40  $2,402.30    $2.30
+      Total    -$100.00     13.59   -0.40  $3,404.30    $4.30
+
+      Typical property   New bill   Change
+      Home              $1,087.20  -$32.00
+      Farm                $550.40  -$16.20
+
+      == All the amendments together ==
+      Fund        Needs  New rate  Change     Raises  Surplus
+      General  -$100.00      9.59   -0.40  $2,402.30    $2.30
+      Roads    +$300.00      5.00   +1.00  $1,252.50  -$47.50
+      Total    +$200.00     14.59   +0.60  $3,654.80  -$45.20
+      Roads is $47.50 short: it needs a rate of 5.19, and its ceiling allows 5.00.
+
+      Typical property   New bill   Change
+      Home              $1,167.20  +$48.00
+      Farm                $590.90  +$24.30
+
+      """
+  })
+}
+
+test "rival cuts that can't both be made are still shown one at a time" with scenarios {
+  in_town(() => {
+    propose([("Deep cut", "Roads", -800), ("Small cut", "Roads", -300)])
+    run = run_command("rates budget parcels")
+    expect run.exit_code == 0 and run.stdout.count("New rate") == 2
+    expect run.stdout.ends_with(
+      "together ==\nThat isn't possible: Roads would need -$100.00, which isn't from 0 to a trillion.\n"
+    )
+  })
+}

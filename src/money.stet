@@ -40,3 +40,10 @@ pub fn dollars(cents: Cents) -> Text {
   sign = if cents < 0 { "-" } else { "" }
   "{sign}${plain(cents.abs()).with_commas()}"
 }
+
+// Puts a + before the text of a difference that's an increase.
+pub fn signed(difference: i128, text: Str) -> Text {
+  if difference > 0 { "+{text}" } else { text }
+}
+
+pub fn dollar_change(cents: Cents) -> Text { signed(cents, dollars(cents)) }

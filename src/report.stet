@@ -1,9 +1,9 @@
 // The report for the hearing.
 import printf
 import unicode { Align }
-import ./budget { Budget }
-import ./money { dollars }
-import ./plan { FundLevy, Plan }
+import ./budget { Budget, Change, amend }
+import ./money { Cents, dollar_change, dollars }
+import ./plan { Plan }
 import ./roll { Parcel, Roll }
 import ./typical
 
@@ -29,25 +29,43 @@ fn heading(budget: Budget, roll: Roll) -> Text {
     + "Rates are per ${rules.per.with_commas()} of taxable value, and charges are rounded to the {rules.rounding.name}.\n"
 }
 
+// One row of a table of rates, for a fund or for the whole town.
+type Figures { name: Str, rate: i128, need: Cents, revenue: Cents }
+
+// A row for each fund, and then one for their total.
+fn figures_of(plan: Plan) -> List<Figures> {
+  var rows = List<Figures>()
+  for line in plan.funds {
+    rows.push(Figures {
+      name: line.fund.name,
+      rate: line.levy.rate,
+      need: line.fund.need,
+      revenue: line.levy.revenue,
+    })
+  }
+
+  rows.push(Figures {
+    name: "Total",
+    rate: plan.rate(),
+    need: plan.need(),
+    revenue: plan.revenue(),
+  })
+
+  rows
+}
+
 fn rate_table(plan: Plan) -> Text {
   var rows: List<List<Text>> = [["Fund", "Rate", "Needs", "Raises", "Surplus"]]
-  for line in plan.funds {
+  for row in figures_of(plan) {
     rows.push([
-      line.fund.name,
-      plan.rules.rate_text(line.levy.rate),
-      dollars(line.fund.need),
-      dollars(line.levy.revenue),
-      dollars(line.surplus()),
+      row.name,
+      plan.rules.rate_text(row.rate),
+      dollars(row.need),
+      dollars(row.revenue),
+      dollars(row.revenue - row.need),
     ])
   }
 
-  rows.push([
-    "Total",
-    plan.rules.rate_text(plan.rate()),
-    dollars(plan.need()),
-    dollars(plan.revenue()),
-    dollars(plan.revenue() - plan.need()),
-  ])
   table_of(rows, labels: 1)
 }
 
@@ -81,12 +99,67 @@ fn typical_table(budget: Budget, plan: Plan, examples: [Parcel]) -> Text {
   table_of(rows, labels: 2)
 }
 
+// Leaves out the funds that the amendment doesn't change.
+fn rate_changes(plan: Plan, amended: Plan) -> Text {
+  var rows: List<List<Text>> = [["Fund", "Needs", "New rate", "Change", "Raises", "Surplus"]]
+  before = figures_of(plan)
+  for at, row in figures_of(amended) {
+    is_total = at == plan.funds.size
+    if row.need == before[at].need and not is_total { continue }
+    rise = row.rate - before[at].rate
+    rows.push([
+      row.name,
+      dollar_change(row.need - before[at].need),
+      plan.rules.rate_text(row.rate),
+      money.signed(rise, plan.rules.rate_text(rise)),
+      dollars(row.revenue),
+      dollars(row.revenue - row.need),
+    ])
+  }
+
+  table_of(rows, labels: 1)
+}
+
+fn bill_changes(budget: Budget, plan: Plan, amended: Plan, examples: [Parcel]) -> Text {
+  var rows: List<List<Text>> = [["Typical property", "New bill", "Change"]]
+  for parcel in examples {
+    before = plan.bill(parcel.taxable).total
+    after = amended.bill(parcel.taxable).total
+    rows.push([budget.classes[parcel.class].name, dollars(after), dollar_change(after - before)])
+  }
+
+  table_of(rows, labels: 1)
+}
+
+fn effects(budget: Budget, plan: Plan, changes: [Change], examples: [Parcel]) -> Text {
+  // Cuts that are possible one at a time may not be together.
+  funds = amend(budget.funds, changes) catch e {
+    return line_of("That isn't possible: {e.message}.")
+  }
+
+  amended = plan.with_funds(funds)
+  "{rate_changes(plan, amended)}{shortfalls(amended)}\n{bill_changes(budget, plan, amended, examples)}"
+}
+
 pub fn hearing_report(budget: Budget, roll: Roll, plan: Plan) -> Text {
   examples = typical.typical_parcels(roll, budget.classes.size)
-  sections: List<Text> = [
+  var sections: List<Text> = [
     heading(budget, roll),
     rate_table(plan) + shortfalls(plan),
     typical_table(budget, plan, examples),
   ]
+  for amendment in budget.amendments {
+    sections.push(
+      line_of("== Amendment: {amendment.name} ==")
+        + effects(budget, plan, amendment.changes, examples)
+    )
+  }
+
+  // Each rate is rounded up to a printable one, so the separate effects needn't add up to this.
+  if budget.amendments.size > 1 {
+    changes = budget.amendments.flat_map(amendment => amendment.changes)
+    sections.push("== All the amendments together ==\n" + effects(budget, plan, changes, examples))
+  }
+
   sections.join("\n")
 }
