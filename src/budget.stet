@@ -24,6 +24,7 @@ pub data Budget {
   exemptions: List<Exemption>,
   funds: List<Fund>,
   amendments: List<Amendment> = [],  // These are only proposed, so `funds` leaves them out.
+  adopted: List<Text> = [],          // The names of the amendments that `funds` includes.
 }
 
 // Each of these fails if a name is blank or repeated.
@@ -68,4 +69,21 @@ pub fn amend(funds: [Fund], changes: [Change]) -> List<Fund> {
   }
 
   amended
+}
+
+// The budget with the named amendments in its funds' needs. Naming one twice adopts it once.
+pub fn Budget.adopting(self, passed: [Text]) -> Budget {
+  known = @amendment_names()
+  positions = passed.map(name => known.position(name))
+  var changes = List<Change>(), adopted = @adopted, still_proposed = List<Amendment>()
+  for at, amendment in @amendments {
+    if positions.has(at) {
+      changes.extend(amendment.changes)
+      adopted.push(amendment.name)
+    } else {
+      still_proposed.push(amendment)
+    }
+  }
+
+  Budget { ..self, funds: amend(@funds, changes), amendments: still_proposed, adopted }
 }

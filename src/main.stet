@@ -3,18 +3,29 @@ import cli
 import io
 import system
 import ./bills_csv
+import ./budget { Budget }
 import ./budget_file
 import ./mistake { Mistake }
 import ./plan { Plan }
 import ./report
-import ./roll
+import ./roll { Roll, read_roll }
 
 // Finds the lowest printable property tax rates that fund a budget.
 type Command =
-  | rates(budget: cli.File, parcels: cli.File)  // print the rates and the surplus
-  | bills(budget: cli.File, parcels: cli.File)  // print every bill and its installments, as CSV
+  | rates(Inputs)  // print the rates, the surplus and each amendment's effect
+  | bills(Inputs)  // print every bill and its installments, as CSV
+
+data Inputs {
+  budget: cli.File,   // a JSON file of funds, classes, exemptions and amendments
+  parcels: cli.File,  // a CSV file with the columns parcel, class, value and exemptions
+  adopt: List<Text>,  // treat this amendment as passed
+}
 
 Command is cli.Cli
+
+Inputs is cli.Cli {
+  budget as "BUDGET", parcels as "PARCELS", adopt as "--adopt AMENDMENT"
+}
 
 table Outcome | exit_code: u8 {
   funded      | 0
@@ -27,22 +38,38 @@ fn read_text(file: cli.File) -> Text {
   io.read_text(file.path()) catch e { fail Mistake { message: "{e.unquoted()}" } }
 }
 
-fn run(command: Command) -> Outcome {
-  (budget_name, roll_name) = match command {
-    :rates(budget, parcels) | :bills(budget, parcels) => (budget, parcels)
-  }
+fn load_budget(inputs: Inputs) -> Budget {
+  text = read_text(inputs.budget)
+  proposed = budget_file.read_budget(text) catch e { fail e.at(inputs.budget.text()) }
+  proposed.adopting(inputs.adopt) catch e { fail e.at("--adopt") }
+}
 
-  budget_text = read_text(budget_name)
-  budget = budget_file.read_budget(budget_text) catch e { fail e.at(budget_name.text()) }
-  roll_text = read_text(roll_name)
-  parcels = roll.read_roll(roll_text, budget) catch e { fail e.at(roll_name.text()) }
-  plan = Plan.new(budget, parcels)
-  match command {
-    :rates(..) => io.with_stdout(print => print(report.hearing_report(budget, parcels, plan)))
-    :bills(..) => {
-      io.with_stdout(print => bills_csv.write_bills(budget, parcels, plan, print))
-      if plan.is_short() { io.print_error(report.shortfalls(plan).trim_end()) }
-    }
+fn load_roll(inputs: Inputs, budget: Budget) -> Roll {
+  text = read_text(inputs.parcels)
+  read_roll(text, budget) catch e { fail e.at(inputs.parcels.text()) }
+}
+
+fn print_rates(inputs: Inputs) -> Plan {
+  budget = load_budget(inputs)
+  roll = load_roll(inputs, budget)
+  plan = Plan.new(budget, roll)
+  io.with_stdout(print => print(report.hearing_report(budget, roll, plan)))
+  plan
+}
+
+fn print_bills(inputs: Inputs) -> Plan {
+  budget = load_budget(inputs)
+  roll = load_roll(inputs, budget)
+  plan = Plan.new(budget, roll)
+  io.with_stdout(print => bills_csv.write_bills(budget, roll, plan, print))
+  if plan.is_short() { io.print_error(report.shortfalls(plan).trim_end()) }
+  plan
+}
+
+fn run(command: Command) -> Outcome {
+  plan = match command {
+    :rates(inputs) => print_rates(inputs)
+    :bills(inputs) => print_bills(inputs)
   }
 
   if plan.is_short() { :short } else { :funded }

@@ -184,3 +184,30 @@ test "rival cuts that can't both be made are still shown one at a time" with sce
     )
   })
 }
+
+test "adopting an amendment brings the rates and bills that were shown for it" with scenarios {
+  in_town(() => {
+    propose([("Snowplow", "Roads", 300), ("No fireworks", "General", -100)])
+    run = run_command("rates budget parcels --adopt snowplow --adopt Snowplow")
+    expect run.exit_code == 1
+    expect run.stdout.contains("cent.\nAdopted: Snowplow\n\n")
+    expect run.stdout.contains("Total    14.99  $3,800.00  $3,755.00  -$45.00\n")
+    expect amendments_in(run).starts_with("Amendment: No fireworks")
+      and run.stdout.count("== ") == 1
+
+    bills = run_command("bills budget parcels --adopt Snowplow --adopt 'No fireworks'")
+    expect bills.stdout.contains(
+      "1 Elm,Home,100000.00,80000.00,767.20,400.00,1167.20,583.60,583.60\n"
+    )
+  })
+}
+
+test "what can't be adopted is refused" with scenarios {
+  in_town(() => {
+    propose([("A", "Roads", -800), ("B", "Roads", -300)])
+    expect run_command("bills budget parcels --adopt C")
+      == refused(`--adopt: the budget has no amendment named "C"`)
+    expect run_command("bills budget parcels --adopt A --adopt B")
+      == refused("--adopt: Roads would need -$100.00, which isn't from 0 to a trillion")
+  })
+}

@@ -24,9 +24,12 @@ fn heading(budget: Budget, roll: Roll) -> Text {
   value = dollars(roll.sum(parcel => i128(parcel.value)))
   taxable = dollars(roll.sum(parcel => i128(parcel.taxable)))
   rules = budget.rules
-  line_of(budget.town)
-    + "{roll.size.with_noun("parcel", "parcels")} worth {value}, of which {taxable} is taxable.\n"
-    + "Rates are per ${rules.per.with_commas()} of taxable value, and charges are rounded to the {rules.rounding.name}.\n"
+  per = "${rules.per.with_commas()} of taxable value"
+  var text = line_of(budget.town)
+  text += "{roll.size.with_noun("parcel", "parcels")} worth {value}, of which {taxable} is taxable.\n"
+  text += "Rates are per {per}, and charges are rounded to the {rules.rounding.name}.\n"
+  for name in budget.adopted { text += line_of("Adopted: {name}") }
+  text
 }
 
 // One row of a table of rates, for a fund or for the whole town.
