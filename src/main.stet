@@ -9,11 +9,12 @@ import ./mistake { Mistake }
 import ./plan { Plan }
 import ./report
 import ./roll { Roll, read_roll }
+import ./what_if
 
 // Finds the lowest printable property tax rates that fund a budget.
 type Command =
-  | rates(Inputs)  // print the rates, the surplus and each amendment's effect
-  | bills(Inputs)  // print every bill and its installments, as CSV
+  | rates(Inputs, Floor)  // print the rates, the surplus and each amendment's effect
+  | bills(Inputs)         // print every bill and its installments, as CSV
 
 data Inputs {
   budget: cli.File,   // a JSON file of funds, classes, exemptions and amendments
@@ -21,7 +22,12 @@ data Inputs {
   adopt: List<Text>,  // treat this amendment as passed
 }
 
+data Floor {
+  add: List<Text>,  // show what adding to a fund's need would do, or with a minus sign, a cut
+}
+
 Command is cli.Cli
+Floor is cli.Cli { add as "--add FUND=DOLLARS" }
 
 Inputs is cli.Cli {
   budget as "BUDGET", parcels as "PARCELS", adopt as "--adopt AMENDMENT"
@@ -49,8 +55,13 @@ fn load_roll(inputs: Inputs, budget: Budget) -> Roll {
   read_roll(text, budget) catch e { fail e.at(inputs.parcels.text()) }
 }
 
-fn print_rates(inputs: Inputs) -> Plan {
-  budget = load_budget(inputs)
+fn print_rates(inputs: Inputs, floor: Floor) -> Plan {
+  var budget = load_budget(inputs)
+  if not floor.add.is_empty() {
+    amendment = what_if.amendment_from(floor.add, budget) catch e { fail e.at("--add") }
+    budget.amendments.push(amendment)
+  }
+
   roll = load_roll(inputs, budget)
   plan = Plan.new(budget, roll)
   io.with_stdout(print => print(report.hearing_report(budget, roll, plan)))
@@ -68,7 +79,7 @@ fn print_bills(inputs: Inputs) -> Plan {
 
 fn run(command: Command) -> Outcome {
   plan = match command {
-    :rates(inputs) => print_rates(inputs)
+    :rates(inputs, floor) => print_rates(inputs, floor)
     :bills(inputs) => print_bills(inputs)
   }
 

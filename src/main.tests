@@ -211,3 +211,23 @@ test "what can't be adopted is refused" with scenarios {
       == refused("--adopt: Roads would need -$100.00, which isn't from 0 to a trillion")
   })
 }
+
+test "a question from the floor is answered as an amendment is" with scenarios {
+  in_town(() => {
+    asked = run_command("rates budget parcels --add 'roads=+$1,000' --add Roads=-700")
+    propose([("Roads +$1,000.00, Roads -$700.00", "Roads", 300)])
+    expect asked.exit_code == 0 and asked == run_command("rates budget parcels")
+  })
+}
+
+test "a question that makes no sense is refused" with scenarios {
+  in_town(() => {
+    word = each("Roads", "Roads=", "Roads=plow", "Roads=--5")
+    expect run_command("rates budget parcels --add {word}")
+      == refused("--add: \"{word}\" isn't a fund and dollars, as in Highway=85000")
+    expect run_command("rates budget parcels --add Parks=5")
+      == refused(`--add: the budget has no fund named "Parks"`)
+    expect run_command("rates budget parcels --add Roads=-1001")
+      == refused("--add: Roads would need -$1.00, which isn't from 0 to a trillion")
+  })
+}
