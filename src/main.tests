@@ -1,6 +1,7 @@
 // These tests run the real main on a simulated machine, for a town that's small enough to check by
 // hand. Its taxable values are $80,000, $130,000, $0 and $40,500.
 import server/scenarios { CommandResult, run_command, start_command, write_file }
+import ./model { Town }
 
 const budget_json = """
   \{
@@ -229,5 +230,36 @@ test "a question that makes no sense is refused" with scenarios {
       == refused(`--add: the budget has no fund named "Parks"`)
     expect run_command("rates budget parcels --add Roads=-1001")
       == refused("--add: Roads would need -$1.00, which isn't from 0 to a trillion")
+  })
+}
+
+fn in_model(town: Town, scene: fn()) {
+  in_town(() => {
+    write_file("budget", town.budget_file())
+    write_file("parcels", town.parcels_file())
+    scene()
+  })
+}
+
+test "the bills match a model that tries every rate" (town: Town, is_adopted: Bool) with scenarios {
+  in_model(town, () => {
+    expected = if is_adopted { town.amended() } else { town }
+    run = run_command(
+      if is_adopted { "bills budget parcels --adopt A" } else { "bills budget parcels" }
+    )
+    expect run.stdout.cut('\n').1 == expected.bills()
+    expect run.exit_code == if expected.is_short() { 1 } else { 0 }
+  })
+}
+
+test "the report's totals match the model's, with and without an amendment" (town: Town)
+    with scenarios {
+  in_model(town, () => {
+    report = run_command("rates budget parcels").stdout.replace("$", "").replace(",", "")
+    totals = report.lines().filter(line => line.starts_with("Total"))
+    expect totals.size == 2
+    (proposed, amended) = (totals[0].words().list(), totals[1].words().list())
+    expect (proposed[1], proposed[3], proposed[4]) == town.totals()
+    expect (amended[2], amended[4], amended[5]) == town.amended().totals()
   })
 }
