@@ -18,3 +18,25 @@ The spec is a short brief, and local law differs on each of these. This is what 
 5. A bill's installments add up to that bill.
 6. An exemption never raises a bill, and never takes one below zero.
 7. What the hearing is told about an amendment is what happens if it's adopted.
+
+## Other rules
+- A half always rounds up: in a charge, and to the cent in an assessed value or a percent exemption.
+- The class's percentage applies first. Every percent exemption is of that assessed value, and all
+  of a parcel's exemptions are added together. They apply to every fund.
+- The earliest installments take the odd cents, even if the bill is in whole dollars.
+- A ceiling with more decimals than a rate may have allows the highest printable rate below it.
+- A fund that's held back gets its ceiling's rate. No other fund's surplus makes up for it, though
+  the Total row nets them. `bills` still prints the bills, and warns on standard error.
+- A shortfall under an amendment that's only proposed doesn't change the exit code.
+- Of two middle parcels, the typical one has the lower bill. Fully exempt parcels count, and a class
+  with no parcels is left out.
+- Each amendment is shown against the budget with the adopted ones in it. If there are several,
+  they're also shown all together. All of a run's `--add` options make one more amendment.
+- An amendment, an `--add` or a set of `--adopt`s that would take a fund's need below zero is
+  refused. If it's only impossible along with other amendments, the report says so and goes on.
+- Names match whatever their case and outer spaces. A blank, repeated or unknown name is refused,
+  and so is an unknown key in the budget. Adopting an amendment twice adopts it once.
+- A roll with no taxable value is refused. Blank rows in it are skipped.
+- There's no ceiling but a stated one, so a rate may take more than the whole taxable value.
+- Control characters in a name are printed as U+FFFD. In the bills, a name that a spreadsheet would
+  run as a formula gets a `'` before it.

@@ -35,3 +35,9 @@ expect_text err 'the output is incomplete'
 
 expect_exit 0 "$PROGRAM" --help
 expect_text out usage
+
+# The figures that README.md shows for the example.
+example=$(dirname "$0")/../example
+expect_exit 0 "$PROGRAM" rates "$example/budget.json" "$example/parcels.csv"
+expect_text out 'Total    14.66  $88,350.00  $88,478.46  $128.46'
+expect_text out 'Residential       $3,745.31  +$254.76'
