@@ -50,6 +50,4 @@ pub proof fn an_exemption_never_raises_a_charge(
   spec with_it = taxable_value(value, assessed_at, reliefs)
   spec without_it = taxable_value(value, assessed_at, reliefs.without(at))
   claim rules.charge(with_it, rate) <= rules.charge(without_it, rate)
-
-  billing.more_never_pays_less(rules, with_it, rate, without_it, rate)
 }

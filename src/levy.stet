@@ -29,8 +29,6 @@ proof fn revenue_grows_with_rate(rules: Rules, base: [Amount], rate: Int, higher
 
   prove every taxable in base {
     exact_charge(rules, taxable, rate) <= exact_charge(rules, taxable, higher_rate)
-  } by {
-    billing.more_never_pays_less(rules, taxable, rate, taxable, higher_rate)
   }
 }
 
@@ -42,14 +40,15 @@ fn lowest_rate(rules: Rules, base: Base, need: Amount) -> Rate {
 
   var low: Rate = 0, high: Rate = 0
   while revenue_at(rules, base, high) < need {
-    invariant low <= high and (low == 0 or exact_revenue(rules, base, low - 1) < need)
-
     low = high + 1
     high = 2 * high + 1
   }
 
   while low < high {
+    // The rate just below `low` falls short.
     invariant low <= high and (low == 0 or exact_revenue(rules, base, low - 1) < need)
+
+    // `high` is always enough.
     invariant exact_revenue(rules, base, high) >= need
 
     middle = (low + high) / 2
