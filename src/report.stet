@@ -9,24 +9,22 @@ import ./typical
 
 // The first `labels` columns are aligned left, and the figures after them right.
 fn table_of(rows: [List<Text>], labels: Int) -> Text {
-  columns = rows[0].size
-  unicode.format_table(rows, List.filled_by(columns, at => if at < labels {
-    Align.left
-  } else {
-    Align.right
-  }))
+  var alignments = List.filled(labels, Align.left)
+  alignments.grow_to(rows[0].size, Align.right)
+  unicode.format_table(rows, alignments)
 }
 
 // A name from a file may have characters that a terminal would act on.
 fn line_of(text: Str) -> Text { "{printf.replace_control_chars(text)}\n" }
 
 fn heading(budget: Budget, roll: Roll) -> Text {
+  parcels = roll.size.with_noun("parcel", "parcels")
   value = dollars(roll.sum(parcel => i128(parcel.value)))
   taxable = dollars(roll.sum(parcel => i128(parcel.taxable)))
   rules = budget.rules
   per = "${rules.per.with_commas()} of taxable value"
   var text = line_of(budget.town)
-  text += "{roll.size.with_noun("parcel", "parcels")} worth {value}, of which {taxable} is taxable.\n"
+  text += "{parcels} worth {value}, of which {taxable} is taxable.\n"
   text += "Rates are per {per}, and charges are rounded to the {rules.rounding.name}.\n"
   for name in budget.adopted { text += line_of("Adopted: {name}") }
   text
@@ -79,9 +77,8 @@ pub fn shortfalls(plan: Plan) -> Text {
     if not line.is_short() { continue }
     needed = plan.rules.rate_text(line.levy.rate_needed)
     allowed = plan.rules.rate_text(line.levy.rate)
-    text += line_of(
-      "{line.fund.name} is {dollars(-line.surplus())} short: it needs a rate of {needed}, and its ceiling allows {allowed}."
-    )
+    reason = "it needs a rate of {needed}, and its ceiling allows {allowed}"
+    text += line_of("{line.fund.name} is {dollars(-line.surplus())} short: {reason}.")
   }
 
   text
@@ -141,7 +138,8 @@ fn effects(budget: Budget, plan: Plan, changes: [Change], examples: [Parcel]) ->
   }
 
   amended = plan.with_funds(funds)
-  "{rate_changes(plan, amended)}{shortfalls(amended)}\n{bill_changes(budget, plan, amended, examples)}"
+  rates = rate_changes(plan, amended) + shortfalls(amended)
+  "{rates}\n{bill_changes(budget, plan, amended, examples)}"
 }
 
 pub fn hearing_report(budget: Budget, roll: Roll, plan: Plan) -> Text {
