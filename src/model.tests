@@ -1,8 +1,6 @@
 // A slow, plain model of the spec, which shares no code with the program. It tries every rate from
 // zero up, so its towns are tiny. All money is in cents.
 
-import arrays
-
 pub type Value = Int where 0 <= it <= 300_00
 pub type Need = Int where 0 <= it <= 20_00
 pub type UpToOne = Int where 0 <= it <= 1
@@ -75,13 +73,9 @@ fn Town.rate(self, account: Account) -> Int {
 }
 
 pub fn Town.amended(self) -> Town {
-  Town {
-    ..self,
-    accounts: arrays.map(@accounts, each_one => Account {
-      ..each_one,
-      need: each_one.amended_need,
-    }),
-  }
+  var town = self
+  for edit account in town.accounts { account.need = account.amended_need }
+  town
 }
 
 pub fn Town.is_short(self) -> Bool {
