@@ -248,18 +248,19 @@ test "the bills match a model that tries every rate" (town: Town, is_adopted: Bo
       if is_adopted { "bills budget parcels --adopt A" } else { "bills budget parcels" }
     )
     expect run.stdout.cut('\n').1 == expected.bills()
+    expect run.stderr == expected.shortfalls()
     expect run.exit_code == if expected.is_short() { 1 } else { 0 }
   })
 }
 
-test "the report's totals match the model's, with and without an amendment" (town: Town)
-    with scenarios {
+fn without_padding(report: Str) -> Text {
+  report.split('\n').map(line => line.words().list().join(" ")).join("\n")
+}
+
+test "every figure in the report matches the model's" (town: Town) with scenarios {
   in_model(town, () => {
-    report = run_command("rates budget parcels").stdout.replace("$", "").replace(",", "")
-    totals = report.lines().filter(line => line.starts_with("Total"))
-    expect totals.size == 2
-    (proposed, amended) = (totals[0].words().list(), totals[1].words().list())
-    expect (proposed[1], proposed[3], proposed[4]) == town.totals()
-    expect (amended[2], amended[4], amended[5]) == town.amended().totals()
+    run = run_command("rates budget parcels")
+    expect without_padding(run.stdout) == town.report()
+    expect run.exit_code == if town.is_short() { 1 } else { 0 }
   })
 }

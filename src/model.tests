@@ -132,11 +132,133 @@ pub fn Town.bills(self) -> Text {
   rows
 }
 
-// The town's rate, its revenue and its surplus, as the report prints them.
-pub fn Town.totals(self) -> (Text, Text, Text) {
-  rates = @accounts.map(account => @rate(account))
-  rate = if @decimals == 1 { "{rates.sum() / 10}.{rates.sum() % 10}" } else { "{rates.sum()}" }
-  revenue = rates.sum(each_rate => @raised(each_rate))
-  surplus = revenue - @accounts.sum(account => account.need)
-  (rate, hundredths(revenue), hundredths(surplus))
+fn dollars(cents: Int) -> Text {
+  "{if cents < 0 { "-" } else { "" }}${hundredths(cents.abs()).with_commas()}"
+}
+
+fn plus(difference: Int) -> Str {
+  if difference > 0 { "+" } else { "" }
+}
+
+fn Town.rate_text(self, rate: Int) -> Text {
+  size = if @decimals == 1 { "{rate.abs() / 10}.{rate.abs() % 10}" } else { "{rate.abs()}" }
+  if rate < 0 { "-{size}" } else { size }
+}
+
+// What the report says of one fund, or of the whole town.
+data Row { name: Text, rate: Int, need: Int, raised: Int }
+
+fn Town.fund_rows(self) -> List<Row> {
+  var rows = List<Row>()
+  for at, account in @accounts {
+    rate = @rate(account)
+    rows.push(Row { name: "F{at}", rate, need: account.need, raised: @raised(rate) })
+  }
+
+  rows
+}
+
+fn Town.bill(self, lot: Lot, funds: [Row]) -> Int { funds.sum(fund => @charge(lot, fund.rate)) }
+
+fn Town.total_row(self, funds: [Row]) -> Row {
+  Row {
+    name: "Total",
+    rate: funds.sum(fund => fund.rate),
+    need: funds.sum(fund => fund.need),
+    raised: @all_lots().sum(lot => @bill(lot, funds)),
+  }
+}
+
+pub fn Town.shortfalls(self) -> Text {
+  var text = ""
+  for at, fund in @fund_rows() {
+    if fund.raised >= fund.need { continue }
+    needed = @rate(Account { ..@accounts[at], ceiling: none })
+    text += "{fund.name} is {dollars(fund.need - fund.raised)} short: it needs a rate of "
+    text += "{@rate_text(needed)}, and its ceiling allows {@rate_text(fund.rate)}.\n"
+  }
+
+  text
+}
+
+// The position of each class's middle lot, found by counting the lots that come before it. Of two
+// with the same taxable value, the one that's earlier in the roll comes first.
+fn Town.typical_lots(self) -> List<Int> {
+  lots = @all_lots()
+  var typical = List<Int>()
+  for class in ["Home", "Farm"] {
+    var members = List<(Int, Int)>()
+    for at, lot in lots {
+      if lot.class() == class { members.push((lot.taxable(), at)) }
+    }
+
+    for member in members {
+      below = members.count(other => other < member)
+      above = members.count(other => other > member)
+      if above == below or above == below + 1 { typical.push(member.1) }
+    }
+  }
+
+  typical
+}
+
+fn Town.heading(self) -> Text {
+  lots = @all_lots()
+  count = if lots.size == 1 { "1 parcel" } else { "{lots.size} parcels" }
+  value = dollars(lots.sum(lot => Int(lot.value)))
+  unit = if @rounds_to_dollar { "dollar" } else { "cent" }
+  """
+    Model
+    {count} worth {value}, of which {dollars(lots.sum(lot => lot.taxable()))} is taxable.
+    Rates are per ${@per().with_commas()} of taxable value, and charges are rounded to the {unit}.
+
+    """
+}
+
+fn Town.rates_and_typical_bills(self) -> Text {
+  funds = @fund_rows()
+  var text = "Fund Rate Needs Raises Surplus\n"
+  for row in funds + [@total_row(funds)] {
+    text += "{row.name} {@rate_text(row.rate)} {dollars(row.need)} "
+    text += "{dollars(row.raised)} {dollars(row.raised - row.need)}\n"
+  }
+
+  text += "{@shortfalls()}\nTypical property Parcel Value Taxable Bill\n"
+  for at in @typical_lots() {
+    lot = @all_lots()[at]
+    text += "{lot.class()} P{at} {dollars(lot.value)} {dollars(lot.taxable())} "
+    text += "{dollars(@bill(lot, funds))}\n"
+  }
+
+  text
+}
+
+fn Town.change_row(self, was: Row, now: Row) -> Text {
+  (more, rise) = (now.need - was.need, now.rate - was.rate)
+  "{now.name} {plus(more)}{dollars(more)} {@rate_text(now.rate)} {plus(rise)}{@rate_text(rise)} "
+    + "{dollars(now.raised)} {dollars(now.raised - now.need)}\n"
+}
+
+// The amended town's rates are all found afresh, as they would be for a budget of its own.
+fn Town.effects(self, amended: Town) -> Text {
+  (was, now) = (@fund_rows(), amended.fund_rows())
+  var text = "Fund Needs New rate Change Raises Surplus\n"
+  for at, fund in now {
+    if fund != was[at] { text += @change_row(was[at], fund) }
+  }
+
+  text += @change_row(@total_row(was), @total_row(now))
+  text += "{amended.shortfalls()}\nTypical property New bill Change\n"
+  for at in @typical_lots() {
+    lot = @all_lots()[at]
+    rise = @bill(lot, now) - @bill(lot, was)
+    text += "{lot.class()} {dollars(@bill(lot, now))} {plus(rise)}{dollars(rise)}\n"
+  }
+
+  text
+}
+
+// The whole report, with one space between its columns.
+pub fn Town.report(self) -> Text {
+  "{@heading()}\n{@rates_and_typical_bills()}\n== Amendment: A ==\n{@effects(@amended())}"
 }
