@@ -1,7 +1,7 @@
 // These tests run the real main on a simulated machine, for a town that's small enough to check by
 // hand. Its taxable values are $80,000, $130,000, $0 and $40,500.
 import server/scenarios { CommandResult, run_command, start_command, write_file }
-import ./model { Town }
+import ./model { Account, Lot, Motion, Question, Questions, Town }
 
 const budget_json = """
   \{
@@ -233,34 +233,54 @@ test "a question that makes no sense is refused" with scenarios {
   })
 }
 
-fn in_model(town: Town, scene: fn()) {
-  in_town(() => {
-    write_file("budget", town.budget_file())
-    write_file("parcels", town.parcels_file())
-    scene()
-  })
-}
-
-test "the bills match a model that tries every rate" (town: Town, is_adopted: Bool) with scenarios {
-  in_model(town, () => {
-    expected = if is_adopted { town.amended() } else { town }
-    run = run_command(
-      if is_adopted { "bills budget parcels --adopt A" } else { "bills budget parcels" }
-    )
-    expect run.stdout.cut('\n').1 == expected.bills()
-    expect run.stderr == expected.shortfalls()
-    expect run.exit_code == if expected.is_short() { 1 } else { 0 }
-  })
-}
-
 fn without_padding(report: Str) -> Text {
   report.split('\n').map(line => line.words().list().join(" ")).join("\n")
 }
 
-test "every figure in the report matches the model's" (town: Town) with scenarios {
-  in_model(town, () => {
-    run = run_command("rates budget parcels")
-    expect without_padding(run.stdout) == town.report()
-    expect run.exit_code == if town.is_short() { 1 } else { 0 }
+// Compares all that both commands print, and their exit codes.
+fn expect_as_modeled(town: Town, questions: [Question]) {
+  in_town(() => {
+    write_file("budget", town.budget_file())
+    write_file("parcels", town.parcels_file())
+    run = run_command("rates budget parcels{town.options(questions)}")
+    expect CommandResult { ..run, stdout: without_padding(run.stdout) }
+      == town.rates_command(questions)
+    expect run_command("bills budget parcels{town.options()}") == town.bills_command()
   })
+}
+
+test "both commands match a model that tries every rate" (town: Town, questions: Questions)
+    with scenarios {
+  expect_as_modeled(town, questions)
+}
+
+// Generated towns seldom have all of this at once. F1 is held back under A0, the cuts to F0 in
+// A1 and A2 can't both be made without A0, and the last questions are possible after A0 alone.
+test "they match it for every outcome of a busy hearing" with scenarios {
+  home = Lot { value: 210_37, is_farm: false, has_homestead: true, is_veteran: false }
+  farm = Lot { value: 299_99, is_farm: true, has_homestead: false, is_veteran: true }
+  town = Town {
+    is_per_100: false,
+    decimals: 1,
+    rounds_to_dollar: each(false, true),
+    installments: 4,
+    lots: [home, farm, Lot { ..home, value: 20_00 }, Lot { ..farm, value: 77_01 }],
+    accounts: [
+      Account { need: 6_00, ceiling: none },
+      Account { need: 9_13, ceiling: 25_55 },
+      Account { need: 0, ceiling: none },
+    ],
+    motions: [
+      Motion { needs: [9_00, 19_00, none], has_passed: each(false, true) },
+      Motion { needs: [2_00, none, 3_50], has_passed: each(false, true) },
+      Motion { needs: [1_00, 5_01, 0], has_passed: each(false, true) },
+    ],
+  }
+
+  questions = each<List<Question>>(
+    [],
+    [Question { fund: 1, cents: 4_00 }, Question { fund: 2, cents: 1 }],
+    [Question { fund: 0, cents: -5_00 }, Question { fund: 0, cents: -2_00 }],
+  )
+  expect_as_modeled(town, questions)
 }
