@@ -54,9 +54,10 @@ fn FundEntry.fund(self, decimals: Decimals) -> Fund {
 }
 
 fn AmendmentEntry.amendment(self, funds: [Fund], fund_names: Names) -> Amendment {
-  var changes = List<Change>()
+  var changes = List<Change>(), named = Names.of("fund", [])
   for fund, amount in @changes {
     changes.push(Change { fund: fund_names.position(fund), cents: amount.units })
+    named.add(fund)  // JSON takes "roads" and "Roads" for different keys.
   }
 
   _ = amend(funds, changes)  // Each has to be possible by itself.

@@ -77,3 +77,8 @@ test "an amendment has to name real funds, and can't cut more than they need" {
   expect refusal(`"amendments": [`, `"amendments": [{"name": "plow", "changes": {}},`)
     == `amendment "Plow" is listed twice`
 }
+
+test "an amendment can't change one fund twice by spelling it another way" {
+  expect refusal(`"roads": 80`, `"roads": 80, "Roads": 80`)
+    == `amendment "Plow": fund "Roads" is listed twice`
+}
