@@ -56,9 +56,22 @@ fn Assessor.assess(edit self, row: Row) -> Parcel {
   Parcel { id: row.parcel, class, value, taxable }
 }
 
+// The CSV reader skips an empty line, but refuses a blank one that has the wrong number of cells.
+fn with_blank_lines_emptied(text: Str) -> Text {
+  var emptied = "", is_in_quotes = false
+  for line in text.split_inclusive('\n') {
+    is_blank = not is_in_quotes and line.bytes.all(byte => byte.is_space() or byte == ',')
+    emptied.add(if is_blank { "\n" } else { line })
+    if line.count("\"") % 2 == 1 { is_in_quotes = not is_in_quotes }
+  }
+
+  emptied
+}
+
 fn read_parcels(text: Str, budget: Budget) -> List<Parcel> {
   var assessor = Assessor.new(budget), parcels = List<Parcel>()
-  var reader = csv.named_reader(text, ',')
+  rows = with_blank_lines_emptied(text)
+  var reader = csv.named_reader(rows, ',')
   reader.rename_columns(heading => unicode.name_key(heading))
   while reader.next() {
     if reader.row.all(cell => cell.is_blank()) { continue }  // Spreadsheets leave such rows.

@@ -27,6 +27,17 @@ test "a spreadsheet's export is read, with columns of its own" {
   ]
 }
 
+test "a blank row is skipped however many cells it has, and still counts as a line" {
+  blank = each("", " ", "\t\r", ",", " , , , ", ",,,,,,", `"","","",""`)
+  expect refusal("a,Home,1,\n{blank}\nb,Home,1,\n{blank}") == "accepted"
+  expect refusal("a,Home,1,\n{blank}\nb,Shop,1,") == `line 4: the budget has no class named "Shop"`
+}
+
+test "a blank line inside a quoted cell is part of that cell" {
+  roll = read_roll("parcel,class,value,exemptions\n\"a\n , \nb\",Home,1,", town)
+  expect roll[0].id == "a\n , \nb"
+}
+
 test "a mistake in a row is refused, with its line" {
   expect refusal("a,Home,1,\nA,Home,1,") == `line 3: parcel "A" is listed twice`
   expect refusal(",Home,1,") == "line 2: every parcel needs a name"
