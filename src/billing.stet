@@ -19,6 +19,7 @@ pub data Rules { per: Per, decimals: Decimals, rounding: Rounding }
 
 // The rate that would take a parcel's whole taxable value.
 pub fn Rules.full_rate(self) -> Int {
+  claim result == @per * 10.power(@decimals)
   claim 100 <= result <= 1_000_000_000
 
   @per * 10.pow(@decimals)
@@ -36,7 +37,7 @@ pub fn Rules.charge(self, taxable: Amount, rate: Rate) -> Cents {
   claim result == exact_charge(self, taxable, rate)
 
   // It's the nearest whole cent or dollar to the unrounded tax, and a half goes up.
-  spec unit = @rounding.cents
+  spec unit = if @rounding == :dollar { 100 } else { 1 }
   spec error = result * @full_rate() - taxable * rate
   claim result % unit == 0 and -unit * @full_rate() < 2 * error <= unit * @full_rate()
 

@@ -58,12 +58,24 @@ fn lowest_rate(rules: Rules, base: Base, need: Amount) -> Rate {
   high
 }
 
+// Says that this rate raises the need, and that no lower one does.
+pub spec fn is_lowest_enough(rules: Rules, base: [Amount], need: Int, rate: Int) -> Bool {
+  exact_revenue(rules, base, rate) >= need
+    and every lower in 0..rate { exact_revenue(rules, base, lower) < need }
+}
+
+// Says that no rate that the ceiling allows would raise the need.
+pub spec fn is_out_of_reach(rules: Rules, base: [Amount], need: Int, ceiling: Rate?) -> Bool {
+  ceiling is some(limit) and every rate in 0..=limit { exact_revenue(rules, base, rate) < need }
+}
+
 // Says that this is the right levy for a fund with this need and ceiling.
 pub spec fn Levy.is_right(self, rules: Rules, base: [Amount], need: Int, ceiling: Rate?) -> Bool {
   @revenue == exact_revenue(rules, base, @rate)
     and (@revenue >= need or ceiling == @rate)
     and (if ceiling is some(limit) { @rate <= limit })
     and every lower in 0..@rate { exact_revenue(rules, base, lower) < need }
+    and is_lowest_enough(rules, base, need, @rate_needed)
 }
 
 pub fn set_levy(rules: Rules, base: Base, need: Amount, ceiling: Rate?) -> Levy {

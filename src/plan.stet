@@ -2,13 +2,17 @@
 import ./billing { Rules, exact_charge }
 import ./budget { Budget, Fund }
 import ./installments
-import ./levy { Base, Levy, exact_revenue }
+import ./levy { Base, Levy, exact_revenue, is_out_of_reach }
 import ./money { Amount, Cents }
 import ./roll { Parcel, Roll }
 
 pub data FundLevy { fund: Fund, levy: Levy }
 
-pub fn FundLevy.surplus(self) -> Cents { @levy.revenue - @fund.need }
+pub fn FundLevy.surplus(self) -> Cents {
+  claim @fund.need + result == @levy.revenue
+
+  @levy.revenue - @fund.need
+}
 
 pub fn FundLevy.is_short(self) -> Bool { @levy.revenue < @fund.need }
 
@@ -58,30 +62,82 @@ pub fn Plan.with_funds(self, funds: [Fund]) -> Plan {
 pub proof fn same_funds_give_same_levies(a: Plan, b: Plan, at: Int) {
   require a.rules == b.rules, a.base == b.base
   require 0 <= at < a.funds.size, at < b.funds.size, a.funds[at].fund == b.funds[at].fund
-  claim a.funds[at].levy.rate == b.funds[at].levy.rate
-  claim a.funds[at].levy.revenue == b.funds[at].levy.revenue
+  claim a.funds[at].levy == b.funds[at].levy
 }
 
-pub fn Plan.rate(self) -> i128 { @funds.sum(line => line.levy.rate) }
+proof fn rounding_errors_add_up(rules: Rules, funds: [FundLevy], taxable: Int) {
+  require taxable >= 0
 
-pub fn Plan.need(self) -> Cents { @funds.sum(line => i128(line.fund.need)) }
+  spec bill = funds.sum(line => exact_charge(rules, taxable, line.levy.rate))
+  spec rate = funds.sum(line => line.levy.rate)
+  spec leeway = funds.size * rules.rounding.cents * rules.full_rate()
+  claim -leeway <= 2 * (bill * rules.full_rate() - taxable * rate) <= leeway
 
-pub fn Plan.is_short(self) -> Bool { @funds.any(line => line.is_short()) }
+  if funds.size > 0 {
+    rounding_errors_add_up(rules, funds[..funds.size - 1], taxable)
+  }
+}
+
+pub fn Plan.rate(self) -> i128 {
+  claim result == @funds.sum(line => line.levy.rate)
+
+  // Whatever its size, a bill is the town's rate on the taxable value, but for half a cent or
+  // dollar on each of its lines.
+  spec leeway = @funds.size * @rules.rounding.cents * @rules.full_rate()
+  claim every taxable: Amount {
+    -leeway <= 2 * (@exact_bill(taxable) * @rules.full_rate() - taxable * result) <= leeway
+  } by {
+    rounding_errors_add_up(@rules, @funds, taxable)
+  }
+
+  @funds.sum(line => line.levy.rate)
+}
+
+pub fn Plan.need(self) -> Cents {
+  claim result == @funds.sum(line => line.fund.need)
+
+  @funds.sum(line => i128(line.fund.need))
+}
+
+pub fn Plan.is_short(self) -> Bool {
+  claim result == any line in @funds {
+    exact_revenue(@rules, @base, line.levy.rate) < line.fund.need
+  }
+
+  // The town is only told that it's short if no rate within some fund's ceiling would do.
+  claim result == any line in @funds {
+    is_out_of_reach(@rules, @base, line.fund.need, line.fund.ceiling)
+  }
+
+  // Otherwise, the bills pay for the whole budget.
+  claim if not result {
+    @base.sum(taxable => @exact_bill(taxable)) >= @funds.sum(line => line.fund.need)
+  }
+
+  proof @funds_raise_what_is_billed()
+  @funds.any(line => line.is_short())
+}
 
 spec fn Plan.exact_bill(self, taxable: Int) -> Int {
   @funds.sum(line => exact_charge(@rules, taxable, line.levy.rate))
 }
 
-pub fn Plan.revenue(self) -> Cents {
-  claim result == @base.sum(taxable => @exact_bill(taxable))
+proof fn Plan.funds_raise_what_is_billed(self) {
+  claim @funds.sum(line => line.levy.revenue) == @base.sum(taxable => @exact_bill(taxable))
 
-  proof sum_by_rows_or_columns(
+  sum_by_rows_or_columns(
     @base,
     @funds,
     (taxable, line) => exact_charge(@rules, taxable, line.levy.rate),
     taxable => @exact_bill(taxable),
     line => line.levy.revenue,
   )
+}
+
+pub fn Plan.revenue(self) -> Cents {
+  claim result == @base.sum(taxable => @exact_bill(taxable))
+
+  proof @funds_raise_what_is_billed()
   @funds.sum(line => line.levy.revenue)
 }
 
