@@ -16,9 +16,21 @@ pub spec fn exact_revenue(rules: Rules, base: [Amount], rate: Int) -> Int {
   base.sum(taxable => exact_charge(rules, taxable, rate))
 }
 
+// The search only tries such rates. On the largest roll, this revenue is still far inside an i128.
+spec fn is_in_search_range(rules: Rules, base: [Amount], rate: Int) -> Bool {
+  exact_revenue(rules, base, rate) <= (base.size + 2) * money.max_amount
+}
+
 // Adds up every parcel's rounded charge. The rate times the whole base would be a different sum.
 pub fn revenue_at(rules: Rules, base: [Amount], rate: Rate) -> Cents {
+  proved require is_in_search_range(rules, base, rate)
+  claim never panics
   claim result == exact_revenue(rules, base, rate)
+
+  prove every taxable in base { exact_charge(rules, taxable, rate) >= 0 }
+  prove every n in 0..=base.size {
+    0 <= exact_revenue(rules, base[..n], rate) <= exact_revenue(rules, base, rate)
+  }
 
   base.sum(taxable => rules.charge(taxable, rate))
 }
@@ -32,14 +44,52 @@ proof fn revenue_grows_with_rate(rules: Rules, base: [Amount], rate: Int, higher
   }
 }
 
+// At this rate, even one taxable cent pays for the largest need.
+const ample_rate: Rate = 100_000_000_000_000_000_000_000
+
+proof fn ample_rate_is_enough(rules: Rules, base: Base, rate: Int) {
+  require rate >= ample_rate
+  claim exact_revenue(rules, base, rate) >= money.max_amount
+
+  prove every taxable in base { exact_charge(rules, taxable, rate) >= 0 }
+  prove every taxable in base {
+    if taxable > 0 { exact_charge(rules, taxable, rate) >= money.max_amount }
+  } by {
+    billing.more_never_pays_less(rules, 1, ample_rate, taxable, rate)
+  }
+}
+
+// So the search never tries a rate whose revenue is too large to add up.
+proof fn doubling_overshoots_little(rules: Rules, base: [Amount], rate: Int) {
+  require rate >= 0
+  claim exact_revenue(rules, base, 2 * rate + 1)
+    <= 2 * exact_revenue(rules, base, rate) + base.size * money.max_amount
+
+  prove every taxable in base {
+    exact_charge(rules, taxable, 2 * rate + 1)
+      <= 2 * exact_charge(rules, taxable, rate) + money.max_amount
+  }
+}
+
 // Doubles a rate until it's enough, and then bisects. That finds the lowest one because revenue
 // never falls as the rate rises.
 fn lowest_rate(rules: Rules, base: Base, need: Amount) -> Rate {
+  claim never panics
+  claim terminates
+  claim is_in_search_range(rules, base, result)
   claim exact_revenue(rules, base, result) >= need
   claim result == 0 or exact_revenue(rules, base, result - 1) < need
 
   var low: Rate = 0, high: Rate = 0
   while revenue_at(rules, base, high) < need {
+    invariant is_in_search_range(rules, base, high)
+    decreases 2 * ample_rate - high
+
+    prove high < ample_rate by {
+      if high >= ample_rate { ample_rate_is_enough(rules, base, high) }
+    }
+
+    proof doubling_overshoots_little(rules, base, high)
     low = high + 1
     high = 2 * high + 1
   }
@@ -51,7 +101,10 @@ fn lowest_rate(rules: Rules, base: Base, need: Amount) -> Rate {
     // `high` is always enough.
     invariant exact_revenue(rules, base, high) >= need
 
+    invariant is_in_search_range(rules, base, high)
+
     middle = (low + high) / 2
+    proof revenue_grows_with_rate(rules, base, middle, high)
     if revenue_at(rules, base, middle) < need { low = middle + 1 } else { high = middle }
   }
 
@@ -79,6 +132,8 @@ pub spec fn Levy.is_right(self, rules: Rules, base: [Amount], need: Int, ceiling
 }
 
 pub fn set_levy(rules: Rules, base: Base, need: Amount, ceiling: Rate?) -> Levy {
+  claim never panics
+  claim terminates
   claim result.is_right(rules, base, need, ceiling)
   claim (result.revenue < need) == (result.rate < result.rate_needed)
 
@@ -91,5 +146,6 @@ pub fn set_levy(rules: Rules, base: Base, need: Amount, ceiling: Rate?) -> Levy 
   }
 
   rate = min(rate_needed, ceiling else rate_needed)
+  proof revenue_grows_with_rate(rules, base, rate, rate_needed)
   Levy { rate, revenue: revenue_at(rules, base, rate), rate_needed }
 }

@@ -34,6 +34,8 @@ fn levy_for(fund: Fund, rules: Rules, base: Base) -> FundLevy {
 }
 
 pub fn Plan.new(budget: Budget, roll: Roll) -> Plan {
+  claim never panics
+  claim terminates
   claim result.rules == budget.rules and result.installments == budget.installments
   claim result.base == roll.map(parcel => parcel.taxable)
   claim result.funds.map(line => line.fund) == budget.funds
@@ -47,6 +49,8 @@ pub fn Plan.new(budget: Budget, roll: Roll) -> Plan {
 // is searched again.
 pub fn Plan.with_funds(self, funds: [Fund]) -> Plan {
   require funds.size == @funds.size
+  claim never panics
+  claim terminates
   claim result.rules == @rules and result.installments == @installments and result.base == @base
   claim result.funds.map(line => line.fund) == funds
 
