@@ -10,14 +10,32 @@ const hundred_percent = 1_000_000  // In a Percent's units.
 // What one exemption takes off a parcel's assessed value.
 pub type Relief = amount(Amount) | percent(Percent)
 
+// It's the nearest cent, and a half goes up. A Percent's units are ten-thousandths of one percent.
+spec fn exact_share(amount: Int, percent: Percent) -> Int {
+  (2 * amount * percent.units + 100 * 10_000) / (2 * 100 * 10_000)
+}
+
+spec fn exact_worth(relief: Relief, assessed: Int) -> Int {
+  match relief {
+    :amount(amount) => amount
+    :percent(percent) => exact_share(assessed, percent)
+  }
+}
+
+pub spec fn exact_taxable(value: Int, assessed_at: Percent, reliefs: [Relief]) -> Int {
+  assessed = exact_share(value, assessed_at)
+  max(assessed - reliefs.sum(relief => exact_worth(relief, assessed)), 0)
+}
+
 fn share_of(amount: Amount, percent: Percent) -> Amount {
-  // It's the nearest cent, and a half goes up.
-  claim result == (2 * amount * percent.units + hundred_percent) / (2 * hundred_percent)
+  claim result == exact_share(amount, percent)
 
   amount.mul_div(percent.units, hundred_percent, :half_up) else never
 }
 
 fn Relief.worth(self, assessed: Amount) -> Amount {
+  claim result == exact_worth(self, assessed)
+
   match self {
     :amount(amount) => amount
     :percent(percent) => share_of(assessed, percent)
@@ -26,11 +44,13 @@ fn Relief.worth(self, assessed: Amount) -> Amount {
 
 // Every percentage is of the assessed value, so the order of the exemptions doesn't matter.
 pub fn taxable_value(value: Amount, assessed_at: Percent, reliefs: [Relief]) -> Amount {
-  spec whole = share_of(value, assessed_at)
-  claim result == max(whole - reliefs.sum(relief => relief.worth(whole)), 0)
+  claim result == exact_taxable(value, assessed_at, reliefs)
 
   // Nobody is taxed on more than the property is worth.
   claim 0 <= result <= value
+
+  // Without an exemption, a class that's assessed in full is taxed in full.
+  claim if reliefs.is_empty() and assessed_at == 100 { result == value }
 
   assessed = share_of(value, assessed_at)
   exempt = reliefs.sum(relief => i128(relief.worth(assessed)))

@@ -1,14 +1,33 @@
 // The town's parcels, read from a CSV file. README.md describes it.
 import csv
-import unicode
-import ./assessment { Relief }
-import ./budget { Budget }
+import unicode { name_key }
+import ./assessment { Relief, exact_taxable }
+import ./budget { Budget, Class, Exemption }
 import ./mistake { Mistake }
 import ./money { Amount }
 import ./names { Names }
 
-// `class` is a position in the budget's classes.
-pub data Parcel { id: Text, class: Size, value: Amount, taxable: Amount }
+// `class` and `exemptions` are positions in the budget's lists.
+pub data Parcel {
+  id: Text,
+  class: Size,
+  value: Amount,
+  taxable: Amount,
+  exemptions: ProofOnly<List<Size>> = proof_only([]),
+}
+
+// Says that the taxable value follows from the parcel's value, class and exemptions, and that no
+// exemption is taken twice.
+pub spec fn Parcel.is_assessed_by(self, classes: [Class], exemptions: [Exemption]) -> Bool {
+  @class < classes.size
+    and (every at in @exemptions { at < exemptions.size and @exemptions.count_of(at) == 1 })
+    and @taxable
+      == exact_taxable(@value, classes[@class].assessed_at, reliefs_at(@exemptions, exemptions))
+}
+
+spec fn reliefs_at(positions: [Size], exemptions: [Exemption]) -> [Relief] {
+  positions.map(at => if at < exemptions.size { exemptions[at].relief } else { :amount(0) })
+}
 
 pub type Roll = List<Parcel> where it.any(parcel => parcel.taxable > 0)
 
@@ -18,6 +37,8 @@ data Row is csv.Csv { parcel: Text, class: Text, value: Text, exemptions: Text }
 
 // Turns rows into parcels, and remembers which it has seen.
 type Assessor { budget: read Budget, classes: Names, exemptions: Names, seen: Names }
+  claim @classes.keys == @budget.classes.map(class => name_key(class.name))
+  claim @exemptions.keys == @budget.exemptions.map(exemption => name_key(exemption.name))
 
 fn Assessor.new(budget: Budget) -> Assessor {
   Assessor {
@@ -28,11 +49,27 @@ fn Assessor.new(budget: Budget) -> Assessor {
   }
 }
 
-fn Assessor.reliefs(self, cell: Str) -> List<Relief> {
-  var positions = List<Size>()
+fn names_in(cell: Str) -> List<Str> {
+  var names = List<Str>()
   for part in cell.split(';') {
     name = unicode.trim(part)
-    if name.is_empty() { continue }
+    if not name.is_empty() { names.push(name) }
+  }
+
+  names
+}
+
+fn Assessor.find_exemptions(self, names: [Str]) -> List<Size> {
+  claim if succeeds {
+    result.size == names.size and every at, position in result {
+      position < @exemptions.keys.size
+        and @exemptions.keys[position] == name_key(names[at])
+        and result.count_of(position) == 1
+    }
+  }
+
+  var positions = List<Size>()
+  for name in names {
     position = @exemptions.position(name)
     if positions.has(position) {
       fail Mistake { message: "exemption \"{name}\" is listed twice" }
@@ -41,19 +78,36 @@ fn Assessor.reliefs(self, cell: Str) -> List<Relief> {
     positions.push(position)
   }
 
-  positions.map(position => @budget.exemptions[position].relief)
+  positions
 }
 
 fn Assessor.assess(edit self, row: Row) -> Parcel {
+  claim if succeeds { result.is_assessed_by(@budget.classes, @budget.exemptions) }
+
+  // The value, the class and the exemptions are those that the row names.
+  claim if succeeds {
+    result.id == row.parcel
+      and money.parse_amount(row.value) == result.value
+      and name_key(@budget.classes[result.class].name) == name_key(row.class)
+  }
+
+  spec named = names_in(row.exemptions)
+  claim if succeeds {
+    result.exemptions.size == named.size and every at, position in result.exemptions {
+      name_key(@budget.exemptions[position].name) == name_key(named[at])
+    }
+  }
+
   @seen.add(row.parcel)
   class = @classes.position(row.class)
   value = money.parse_amount(row.value) else fail Mistake {
     message: "the value \"{row.value}\" isn't dollars and cents from 0 to a trillion",
   }
 
-  taxable =
-    assessment.taxable_value(value, @budget.classes[class].assessed_at, @reliefs(row.exemptions))
-  Parcel { id: row.parcel, class, value, taxable }
+  exemptions = @find_exemptions(names_in(row.exemptions))
+  reliefs = exemptions.map(at => @budget.exemptions[at].relief)
+  taxable = assessment.taxable_value(value, @budget.classes[class].assessed_at, reliefs)
+  Parcel { id: row.parcel, class, value, taxable, exemptions: proof_only(exemptions) }
 }
 
 // The CSV reader skips an empty line, but refuses a blank one that has the wrong number of cells.
@@ -69,10 +123,14 @@ fn with_blank_lines_emptied(text: Str) -> Text {
 }
 
 fn read_parcels(text: Str, budget: Budget) -> List<Parcel> {
+  claim if succeeds {
+    every parcel in result { parcel.is_assessed_by(budget.classes, budget.exemptions) }
+  }
+
   var assessor = Assessor.new(budget), parcels = List<Parcel>()
   rows = with_blank_lines_emptied(text)
   var reader = csv.named_reader(rows, ',')
-  reader.rename_columns(heading => unicode.name_key(heading))
+  reader.rename_columns(heading => name_key(heading))
   while reader.next() {
     if reader.row.all(cell => cell.is_blank()) { continue }  // Spreadsheets leave such rows.
     row = reader.decode<Row>(csv.RecordOptions { trim_cells: true })
@@ -83,6 +141,10 @@ fn read_parcels(text: Str, budget: Budget) -> List<Parcel> {
 }
 
 pub fn read_roll(text: Str, budget: Budget) -> Roll {
+  claim if succeeds {
+    every parcel in result { parcel.is_assessed_by(budget.classes, budget.exemptions) }
+  }
+
   parcels = read_parcels(text, budget) catch e {
     fail match e {
       Mistake(mistake) => mistake

@@ -21,10 +21,9 @@ fn refusal(rows: Str, header: Str = "parcel,class,value,exemptions") -> Text {
 test "a spreadsheet's export is read, with columns of its own" {
   text = "\u{feff}Owner, Parcel ,Class,Value,Exemptions\r\n"
     + "Ann,1,home,\"$200,000\",Homestead; veteran\r\n,,,,\r\nBo, 2 ,Farm,80000.50,\r\n"
-  expect read_roll(text, town) == [
-    Parcel { id: "1", class: 0, value: 200_000_00, taxable: 155_000_00 },
-    Parcel { id: "2", class: 1, value: 80_000_50, taxable: 40_000_25 },
-  ]
+  expect read_roll(text, town)
+      .map(parcel => (parcel.id, parcel.class, parcel.value, parcel.taxable))
+    == [("1", 0, 200_000_00, 155_000_00), ("2", 1, 80_000_50, 40_000_25)]
 }
 
 test "a blank row is skipped however many cells it has, and still counts as a line" {

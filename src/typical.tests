@@ -6,7 +6,7 @@ fn parcel_of(class: Size, taxable: money.Amount) -> Parcel {
 
 test "each class that has parcels gets its median, whatever the roll's order" {
   parcels = [parcel_of(2, 9), parcel_of(0, 900), parcel_of(0, 1), parcel_of(2, 7), parcel_of(0, 5)]
-  expect typical_parcels(parcels, 3) == [parcel_of(0, 5), parcel_of(2, 7)]
+  expect typical_parcels(parcels, 3).map(parcel => parcel.id) == ["0/5", "2/7"]
 }
 
 test "at most half of a class is on either side of its typical parcel" (values: List<u8>) {
