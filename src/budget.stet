@@ -1,4 +1,5 @@
 // What the town has to raise, and the rules that it bills by.
+import unicode { name_key }
 import ./assessment { Percent, Relief }
 import ./billing { Rate, Rules }
 import ./installments
@@ -37,24 +38,42 @@ pub fn Budget.exemption_names(self) -> Names {
 pub fn Budget.fund_names(self) -> Names { Names.of("fund", @funds.map(fund => fund.name)) }
 
 pub fn Budget.amendment_names(self) -> Names {
+  claim if succeeds {
+    result.keys == @amendments.map(amendment => name_key(amendment.name))
+  }
+
   Names.of("amendment", @amendments.map(amendment => amendment.name))
 }
 
-pub fn net_change(changes: [Change], fund: Size) -> Cents {
+pub spec fn exact_change(changes: [Change], fund: Int) -> Int {
   changes.sum(change => if change.fund == fund { change.cents } else { 0 })
+}
+
+fn net_change(changes: [Change], fund: Size) -> Cents {
+  claim result == exact_change(changes, fund)
+
+  changes.sum(change => if change.fund == fund { change.cents } else { 0 })
+}
+
+pub spec fn is_possible(funds: [Fund], changes: [Change]) -> Bool {
+  every at, fund in funds {
+    0 <= fund.need + exact_change(changes, at) <= money.max_amount
+  }
+}
+
+// Says that `amended` is `funds` with these changes to their needs, and no other difference.
+pub spec fn is_amended(amended: [Fund], funds: [Fund], changes: [Change]) -> Bool {
+  amended.size == funds.size and every at, fund in funds {
+    amended[at].need == fund.need + exact_change(changes, at)
+      and amended[at].name == fund.name
+      and amended[at].ceiling == fund.ceiling
+  }
 }
 
 // Only a fund's net change has to be possible, so the order of the changes doesn't matter.
 pub fn amend(funds: [Fund], changes: [Change]) -> List<Fund> {
-  claim succeeds
-    == every at, fund in funds { 0 <= fund.need + net_change(changes, at) <= money.max_amount }
-  claim if succeeds {
-    result.size == funds.size and every at, fund in funds {
-      result[at].need == fund.need + net_change(changes, at)
-        and result[at].name == fund.name
-        and result[at].ceiling == fund.ceiling
-    }
-  }
+  claim succeeds == is_possible(funds, changes)
+  claim if succeeds { is_amended(result, funds, changes) }
 
   var amended = List<Fund>()
   for at, fund in funds {
@@ -71,12 +90,46 @@ pub fn amend(funds: [Fund], changes: [Change]) -> List<Fund> {
   amended
 }
 
+pub spec fn changes_in(amendments: [Amendment]) -> [Change] {
+  amendments.flat_map(amendment => amendment.changes)
+}
+
+// `keys` are names as `name_key` gives them.
+pub spec fn Amendment.is_among(self, keys: [Text]) -> Bool { keys.has(name_key(@name)) }
+
 // The budget with the named amendments in its funds' needs. Naming one twice adopts it once.
 pub fn Budget.adopting(self, passed: [Text]) -> Budget {
+  spec keys = passed.map(name => name_key(name))
+  spec carried = @amendments.filter(amendment => amendment.is_among(keys))
+
+  // Each amendment that passed is counted once and announced, and each other one is still proposed.
+  claim if succeeds {
+    is_amended(result.funds, @funds, changes_in(carried))
+      and result.adopted == @adopted + carried.map(amendment => amendment.name)
+      and result.amendments == @amendments.filter(amendment => not amendment.is_among(keys))
+  }
+
+  // Nothing else changes.
+  claim if succeeds {
+    self == Budget { ..result, funds: @funds, amendments: @amendments, adopted: @adopted }
+  }
+
+  // It's refused just for a name that's unknown, or for needs that are impossible.
+  claim if @amendment_names() returns names {
+    succeeds == (keys.all(key => names.keys.has(key)) and is_possible(@funds, changes_in(carried)))
+  }
+
   known = @amendment_names()
   positions = passed.map(name => known.position(name))
+  prove every at, amendment in @amendments { positions.has(at) == amendment.is_among(keys) }
   var changes = List<Change>(), adopted = @adopted, still_proposed = List<Amendment>()
   for at, amendment in @amendments {
+    spec done = @amendments[..at].filter(each => each.is_among(keys))
+
+    invariant changes == changes_in(done)
+    invariant adopted == @adopted + done.map(each => each.name)
+    invariant still_proposed == @amendments[..at].filter(each => not each.is_among(keys))
+
     if positions.has(at) {
       changes.extend(amendment.changes)
       adopted.push(amendment.name)
