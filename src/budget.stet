@@ -94,8 +94,20 @@ pub spec fn changes_in(amendments: [Amendment]) -> [Change] {
   amendments.flat_map(amendment => amendment.changes)
 }
 
+pub fn Budget.proposed_changes(self) -> List<Change> {
+  claim result == changes_in(@amendments)
+
+  @amendments.flat_map(amendment => amendment.changes)
+}
+
 // `keys` are names as `name_key` gives them.
 pub spec fn Amendment.is_among(self, keys: [Text]) -> Bool { keys.has(name_key(@name)) }
+
+pub spec fn have_distinct_names(amendments: [Amendment]) -> Bool {
+  every j in 0..amendments.size {
+    every i in 0..j { name_key(amendments[i].name) != name_key(amendments[j].name) }
+  }
+}
 
 // The budget with the named amendments in its funds' needs. Naming one twice adopts it once.
 pub fn Budget.adopting(self, passed: [Text]) -> Budget {
@@ -109,6 +121,8 @@ pub fn Budget.adopting(self, passed: [Text]) -> Budget {
       and result.amendments == @amendments.filter(amendment => not amendment.is_among(keys))
   }
 
+  claim if succeeds { have_distinct_names(result.amendments) }
+
   // Nothing else changes.
   claim if succeeds {
     self == Budget { ..result, funds: @funds, amendments: @amendments, adopted: @adopted }
@@ -120,6 +134,7 @@ pub fn Budget.adopting(self, passed: [Text]) -> Budget {
   }
 
   known = @amendment_names()
+  prove have_distinct_names(@amendments)
   positions = passed.map(name => known.position(name))
   prove every at, amendment in @amendments { positions.has(at) == amendment.is_among(keys) }
   var changes = List<Change>(), adopted = @adopted, still_proposed = List<Amendment>()

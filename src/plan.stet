@@ -1,6 +1,6 @@
 // A rate for every fund, and the bills that follow from them.
 import ./billing { Rules, exact_charge }
-import ./budget { Budget, Fund }
+import ./budget { Budget, Change, Fund, amend, is_amended, is_possible }
 import ./installments
 import ./levy { Base, Levy, exact_revenue, is_out_of_reach }
 import ./money { Amount, Cents }
@@ -29,6 +29,8 @@ pub type Plan {
 // `charges` has one for each fund, in the budget's order.
 pub data Bill { charges: List<Cents>, total: Cents, installments: List<Cents> }
 
+pub spec fn Plan.budgeted(self) -> [Fund] { @funds.map(line => line.fund) }
+
 fn levy_for(fund: Fund, rules: Rules, base: Base) -> FundLevy {
   FundLevy { fund, levy: levy.set_levy(rules, base, fund.need, fund.ceiling) }
 }
@@ -38,7 +40,7 @@ pub fn Plan.new(budget: Budget, roll: Roll) -> Plan {
   claim terminates
   claim result.rules == budget.rules and result.installments == budget.installments
   claim result.base == roll.map(parcel => parcel.taxable)
-  claim result.funds.map(line => line.fund) == budget.funds
+  claim result.budgeted() == budget.funds
 
   base: Base = roll.map(parcel => parcel.taxable)
   funds = budget.funds.map(fund => levy_for(fund, budget.rules, base))
@@ -47,12 +49,12 @@ pub fn Plan.new(budget: Budget, roll: Roll) -> Plan {
 
 // The plan for the same town with these funds, such as the amended ones. Only a fund that differs
 // is searched again.
-pub fn Plan.with_funds(self, funds: [Fund]) -> Plan {
+fn Plan.with_funds(self, funds: [Fund]) -> Plan {
   require funds.size == @funds.size
   claim never panics
   claim terminates
   claim result.rules == @rules and result.installments == @installments and result.base == @base
-  claim result.funds.map(line => line.fund) == funds
+  claim result.budgeted() == funds
 
   lines = List.filled_by(funds.size, at => {
     if funds[at] == @funds[at].fund { @funds[at] } else { levy_for(funds[at], @rules, @base) }
@@ -61,8 +63,19 @@ pub fn Plan.with_funds(self, funds: [Fund]) -> Plan {
   Plan { ..self, funds: lines }
 }
 
-// However two plans were reached, the same town and funds give the same rates and revenue. So
-// what's shown for an amendment is what its adoption brings.
+// What the hearing is shown for an amendment. It fails if the changes are impossible.
+pub fn Plan.amended(self, changes: [Change]) -> Plan {
+  claim succeeds == is_possible(@budgeted(), changes)
+  claim if succeeds { is_amended(result.budgeted(), @budgeted(), changes) }
+
+  claim if succeeds {
+    result.rules == @rules and result.installments == @installments and result.base == @base
+  }
+
+  @with_funds(amend(@funds.map(line => line.fund), changes))
+}
+
+// However two plans were reached, the same town and funds give the same rates and revenue.
 pub proof fn same_funds_give_same_levies(a: Plan, b: Plan, at: Int) {
   require a.rules == b.rules, a.base == b.base
   require 0 <= at < a.funds.size, at < b.funds.size, a.funds[at].fund == b.funds[at].fund

@@ -1,5 +1,3 @@
-import ./budget { Change, amend }
-
 // Two equal parcels, so that each cent of a rate raises $2.
 fn plan_for(funds: [Fund]) -> Plan {
   rules = Rules { per: 1000, decimals: 2, rounding: :cent }
@@ -26,6 +24,6 @@ test "one fund's surplus doesn't cover another's shortfall" {
 
 test "an amended plan is the plan of the amended budget" {
   changes: List<Change> = [Change { fund: 1, cents: -600_00 }, Change { fund: 1, cents: 400_00 }]
-  amended = plan_for([general, roads]).with_funds(amend([general, roads], changes))
+  amended = plan_for([general, roads]).amended(changes)
   expect amended.funds == plan_for([general, Fund { ..roads, need: 300_00 }]).funds
 }

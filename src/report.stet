@@ -1,7 +1,7 @@
 // The report for the hearing.
 import printf
 import unicode { Align }
-import ./budget { Budget, Change, amend }
+import ./budget { Budget, Change }
 import ./money { Cents, dollar_change, dollars }
 import ./plan { Plan }
 import ./roll { Parcel, Roll }
@@ -133,11 +133,8 @@ fn bill_changes(budget: Budget, plan: Plan, amended: Plan, examples: [Parcel]) -
 
 fn effects(budget: Budget, plan: Plan, changes: [Change], examples: [Parcel]) -> Text {
   // Cuts that are possible one at a time may not be together.
-  funds = amend(budget.funds, changes) catch e {
-    return line_of("That isn't possible: {e.message}.")
-  }
+  amended = plan.amended(changes) catch e { return line_of("That isn't possible: {e.message}.") }
 
-  amended = plan.with_funds(funds)
   rates = rate_changes(plan, amended) + shortfalls(amended)
   "{rates}\n{bill_changes(budget, plan, amended, examples)}"
 }
@@ -158,7 +155,7 @@ pub fn hearing_report(budget: Budget, roll: Roll, plan: Plan) -> Text {
 
   // Each rate is rounded up to a printable one, so the separate effects needn't add up to this.
   if budget.amendments.size > 1 {
-    changes = budget.amendments.flat_map(amendment => amendment.changes)
+    changes = budget.proposed_changes()
     sections.push("== All the amendments together ==\n" + effects(budget, plan, changes, examples))
   }
 
