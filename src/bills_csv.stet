@@ -31,6 +31,8 @@ fn write_bill(edit writer: csv.Writer, budget: Budget, plan: Plan, parcel: Parce
 }
 
 pub fn write_bills(budget: Budget, roll: Roll, plan: Plan, print: fn([u8]) fails io.Error) {
+  proved require plan.is_for(budget, roll)
+
   var writer = csv.Writer.for_people(',', line_ending: :lf)
   write_header(edit writer, plan)
   for parcel in roll {

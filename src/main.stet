@@ -40,6 +40,11 @@ table Outcome | exit_code: u8 {
   output_lost | 3
 }
 
+// Rates are only ever set on a roll that was assessed by the same budget's classes and exemptions.
+claim before Plan.new(budget, roll) {
+  every parcel in roll { parcel.is_assessed_by(budget.classes, budget.exemptions) }
+}
+
 fn read_text(file: cli.File) -> Text {
   io.read_text(file.path()) catch e { fail Mistake { message: "{e.unquoted()}" } }
 }
@@ -78,6 +83,14 @@ fn print_bills(inputs: Inputs) -> Plan {
 }
 
 fn run(command: Command) -> Outcome {
+  // The outcome is that of the budget's own plan, and not of an amendment that's only proposed.
+  claim if succeeds {
+    Plan.new.calls.size == 1
+      and any Plan.new(_, _) returned plan {
+        result == if plan.is_short() { Outcome.short } else { :funded }
+      }
+  }
+
   plan = match command {
     :rates(inputs, floor) => print_rates(inputs, floor)
     :bills(inputs) => print_bills(inputs)

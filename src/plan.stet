@@ -35,12 +35,18 @@ fn levy_for(fund: Fund, rules: Rules, base: Base) -> FundLevy {
   FundLevy { fund, levy: levy.set_levy(rules, base, fund.need, fund.ceiling) }
 }
 
+// Says that this is the plan for this budget and this roll.
+pub spec fn Plan.is_for(self, budget: Budget, roll: [Parcel]) -> Bool {
+  @rules == budget.rules
+    and @installments == budget.installments
+    and @base == roll.map(parcel => parcel.taxable)
+    and @budgeted() == budget.funds
+}
+
 pub fn Plan.new(budget: Budget, roll: Roll) -> Plan {
   claim never panics
   claim terminates
-  claim result.rules == budget.rules and result.installments == budget.installments
-  claim result.base == roll.map(parcel => parcel.taxable)
-  claim result.budgeted() == budget.funds
+  claim result.is_for(budget, roll)
 
   base: Base = roll.map(parcel => parcel.taxable)
   funds = budget.funds.map(fund => levy_for(fund, budget.rules, base))
@@ -135,7 +141,7 @@ pub fn Plan.is_short(self) -> Bool {
   @funds.any(line => line.is_short())
 }
 
-spec fn Plan.exact_bill(self, taxable: Int) -> Int {
+pub spec fn Plan.exact_bill(self, taxable: Int) -> Int {
   @funds.sum(line => exact_charge(@rules, taxable, line.levy.rate))
 }
 

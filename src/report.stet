@@ -2,6 +2,7 @@
 import printf
 import unicode { Align }
 import ./budget { Budget, Change }
+import ./levy { exact_revenue }
 import ./money { Cents, dollar_change, dollars }
 import ./plan { Plan }
 import ./roll { Parcel, Roll }
@@ -35,6 +36,21 @@ type Figures { name: Str, rate: i128, need: Cents, revenue: Cents }
 
 // A row for each fund, and then one for their total.
 fn figures_of(plan: Plan) -> List<Figures> {
+  claim result.size == plan.funds.size + 1
+  claim every at, line in plan.funds {
+    result[at].name == line.fund.name
+      and result[at].need == line.fund.need
+      and result[at].rate == line.levy.rate
+      and result[at].revenue == exact_revenue(plan.rules, plan.base, line.levy.rate)
+  }
+
+  // The last row is the sum of the others, and its revenue is what the bills add up to.
+  spec funds = result[..plan.funds.size]
+  spec total = result[plan.funds.size]
+  claim total.rate == funds.sum(row => row.rate) and total.need == funds.sum(row => row.need)
+  claim total.revenue == funds.sum(row => row.revenue)
+  claim total.revenue == plan.base.sum(taxable => plan.exact_bill(taxable))
+
   var rows = List<Figures>()
   for line in plan.funds {
     rows.push(Figures {
@@ -140,6 +156,8 @@ fn effects(budget: Budget, plan: Plan, changes: [Change], examples: [Parcel]) ->
 }
 
 pub fn hearing_report(budget: Budget, roll: Roll, plan: Plan) -> Text {
+  proved require plan.is_for(budget, roll)
+
   examples = typical.typical_parcels(roll, budget.classes.size)
   var sections: List<Text> = [
     heading(budget, roll),
