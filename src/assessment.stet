@@ -69,5 +69,6 @@ pub proof fn an_exemption_never_raises_a_charge(
 
   spec with_it = taxable_value(value, assessed_at, reliefs)
   spec without_it = taxable_value(value, assessed_at, reliefs.without(at))
+  claim with_it <= without_it
   claim rules.charge(with_it, rate) <= rules.charge(without_it, rate)
 }

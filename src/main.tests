@@ -87,6 +87,18 @@ test "bills that leave a fund short come with a warning" with scenarios {
   })
 }
 
+// See the open question about exemptions in NOTES.md.
+test "an exemption can push the rates up a step, and with them its own parcel's bill"
+    with scenarios {
+  in_town(() => {
+    write_file("budget", budget_json.replace("20000", "1").replace(`, "ceiling": 5`, ""))
+    write_file("parcels", "parcel,class,value,exemptions\n1,Home,100000,")
+    expect run_command("bills budget parcels").stdout.contains(",2500.00,1000.00,3500.00,")
+    write_file("parcels", "parcel,class,value,exemptions\n1,Home,100000,Homestead")
+    expect run_command("bills budget parcels").stdout.contains(",2500.97,1000.99,3501.96,")
+  })
+}
+
 test "a parcel's name can't run as a formula in a spreadsheet" with scenarios {
   in_town(() => {
     write_file("parcels", parcels_csv.replace("1 Elm", "=1+1"))

@@ -88,6 +88,44 @@ pub proof fn same_funds_give_same_levies(a: Plan, b: Plan, at: Int) {
   claim a.funds[at].levy == b.funds[at].levy
 }
 
+// A vote to cut never raises anybody's bill, and a vote to spend never lowers one.
+pub proof fn needing_less_never_costs_more(less: Plan, more: Plan, taxable: Amount) {
+  require less.rules == more.rules, less.base == more.base, less.funds.size == more.funds.size
+  require every at, line in less.funds {
+    line.fund.need <= more.funds[at].fund.need and line.fund.ceiling == more.funds[at].fund.ceiling
+  }
+
+  claim every at, line in less.funds { line.levy.rate <= more.funds[at].levy.rate }
+  claim less.exact_bill(taxable) <= more.exact_bill(taxable)
+
+  prove every at, line in less.funds { line.levy.rate <= more.funds[at].levy.rate }
+  prove every at, line in less.funds {
+    exact_charge(less.rules, taxable, line.levy.rate)
+      <= exact_charge(less.rules, taxable, more.funds[at].levy.rate)
+  } by {
+    billing.more_never_pays_less(
+      less.rules,
+      taxable,
+      line.levy.rate,
+      taxable,
+      more.funds[at].levy.rate,
+    )
+  }
+}
+
+// So the parcel with the median taxable value has the median bill, and at the same rates an
+// exemption never raises a bill.
+pub proof fn less_taxable_never_pays_more(plan: Plan, less: Amount, more: Amount) {
+  require less <= more
+  claim 0 <= plan.exact_bill(less) <= plan.exact_bill(more)
+
+  prove every line in plan.funds {
+    0
+      <= exact_charge(plan.rules, less, line.levy.rate)
+      <= exact_charge(plan.rules, more, line.levy.rate)
+  }
+}
+
 proof fn rounding_errors_add_up(rules: Rules, funds: [FundLevy], taxable: Int) {
   require taxable >= 0
 
