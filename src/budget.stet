@@ -35,7 +35,11 @@ pub fn Budget.exemption_names(self) -> Names {
   Names.of("exemption", @exemptions.map(exemption => exemption.name))
 }
 
-pub fn Budget.fund_names(self) -> Names { Names.of("fund", @funds.map(fund => fund.name)) }
+pub fn Budget.fund_names(self) -> Names {
+  claim if succeeds { result.keys == @funds.map(fund => name_key(fund.name)) }
+
+  Names.of("fund", @funds.map(fund => fund.name))
+}
 
 pub fn Budget.amendment_names(self) -> Names {
   claim if succeeds {
@@ -59,6 +63,11 @@ pub spec fn is_possible(funds: [Fund], changes: [Change]) -> Bool {
   every at, fund in funds {
     0 <= fund.need + exact_change(changes, at) <= money.max_amount
   }
+}
+
+// Says that it can be adopted by itself, and that no change is lost on a fund that isn't there.
+pub spec fn Amendment.fits(self, funds: [Fund]) -> Bool {
+  is_possible(funds, @changes) and every change in @changes { change.fund < funds.size }
 }
 
 // Says that `amended` is `funds` with these changes to their needs, and no other difference.

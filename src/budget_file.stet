@@ -49,11 +49,22 @@ fn ExemptionEntry.exemption(self) -> Exemption {
 }
 
 fn FundEntry.fund(self, decimals: Decimals) -> Fund {
+  claim result.need == @needs.units
+
+  // A printable rate is allowed just if it's within the ceiling as the file states it.
+  claim every rate: Rate {
+    (result.ceiling is some(highest) and rate > highest)
+      == (@ceiling is some(stated) and rate * 1_000_000 > stated.units * 10.power(decimals))
+  }
+
   ceiling = @ceiling.map(stated => highest_rate_within(stated, decimals))
   Fund { name: @name, need: @needs.units, ceiling }
 }
 
 fn AmendmentEntry.amendment(self, funds: [Fund], fund_names: Names) -> Amendment {
+  proved require fund_names.keys.size == funds.size
+  claim if succeeds { result.fits(funds) }
+
   var changes = List<Change>(), named = Names.of("fund", [])
   for fund, amount in @changes {
     changes.push(Change { fund: fund_names.position(fund), cents: amount.units })
@@ -65,6 +76,10 @@ fn AmendmentEntry.amendment(self, funds: [Fund], fund_names: Names) -> Amendment
 }
 
 pub fn read_budget(text: Str) -> Budget {
+  claim if succeeds {
+    every amendment in result.amendments { amendment.fits(result.funds) }
+  }
+
   // Strict, since a misspelled "ceiling" that was skipped would let a rate go over it.
   file = json.decode_strict<BudgetFile>(text) catch e { fail Mistake { message: "{e}" } }
   var budget = Budget {

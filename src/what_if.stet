@@ -10,6 +10,10 @@ fn parse_change(text: Str) -> Cents? {
 
 // Makes one amendment from words such as Highway=85000 and Library=-500, and names it after them.
 pub fn amendment_from(words: [Text], budget: Budget) -> Amendment {
+  claim if succeeds {
+    result.fits(budget.funds) and result.changes.size == words.size
+  }
+
   fund_names = budget.fund_names()
   var changes = List<Change>()
   for word in words {
