@@ -143,7 +143,6 @@ pub fn Budget.adopting(self, passed: [Text]) -> Budget {
   }
 
   known = @amendment_names()
-  prove have_distinct_names(@amendments)
   positions = passed.map(name => known.position(name))
   prove every at, amendment in @amendments { positions.has(at) == amendment.is_among(keys) }
   var changes = List<Change>(), adopted = @adopted, still_proposed = List<Amendment>()
@@ -151,7 +150,6 @@ pub fn Budget.adopting(self, passed: [Text]) -> Budget {
     spec done = @amendments[..at].filter(each => each.is_among(keys))
 
     invariant changes == changes_in(done)
-    invariant adopted == @adopted + done.map(each => each.name)
     invariant still_proposed == @amendments[..at].filter(each => not each.is_among(keys))
 
     if positions.has(at) {

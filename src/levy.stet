@@ -27,7 +27,6 @@ pub fn revenue_at(rules: Rules, base: [Amount], rate: Rate) -> Cents {
   claim never panics
   claim result == exact_revenue(rules, base, rate)
 
-  prove every taxable in base { exact_charge(rules, taxable, rate) >= 0 }
   prove every n in 0..=base.size {
     0 <= exact_revenue(rules, base[..n], rate) <= exact_revenue(rules, base, rate)
   }
@@ -52,11 +51,6 @@ proof fn ample_rate_is_enough(rules: Rules, base: Base, rate: Int) {
   claim exact_revenue(rules, base, rate) >= money.max_amount
 
   prove every taxable in base { exact_charge(rules, taxable, rate) >= 0 }
-  prove every taxable in base {
-    if taxable > 0 { exact_charge(rules, taxable, rate) >= money.max_amount }
-  } by {
-    billing.more_never_pays_less(rules, 1, ample_rate, taxable, rate)
-  }
 }
 
 // So the search never tries a rate whose revenue is too large to add up.
@@ -64,11 +58,6 @@ proof fn doubling_overshoots_little(rules: Rules, base: [Amount], rate: Int) {
   require rate >= 0
   claim exact_revenue(rules, base, 2 * rate + 1)
     <= 2 * exact_revenue(rules, base, rate) + base.size * money.max_amount
-
-  prove every taxable in base {
-    exact_charge(rules, taxable, 2 * rate + 1)
-      <= 2 * exact_charge(rules, taxable, rate) + money.max_amount
-  }
 }
 
 // Doubles a rate until it's enough, and then bisects. That finds the lowest one because revenue
@@ -82,7 +71,6 @@ fn lowest_rate(rules: Rules, base: Base, need: Amount) -> Rate {
 
   var low: Rate = 0, high: Rate = 0
   while revenue_at(rules, base, high) < need {
-    invariant is_in_search_range(rules, base, high)
     decreases 2 * ample_rate - high
 
     prove high < ample_rate by {
@@ -146,6 +134,5 @@ pub fn set_levy(rules: Rules, base: Base, need: Amount, ceiling: Rate?) -> Levy 
   }
 
   rate = min(rate_needed, ceiling else rate_needed)
-  proof revenue_grows_with_rate(rules, base, rate, rate_needed)
   Levy { rate, revenue: revenue_at(rules, base, rate), rate_needed }
 }

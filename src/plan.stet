@@ -98,18 +98,9 @@ pub proof fn needing_less_never_costs_more(less: Plan, more: Plan, taxable: Amou
   claim every at, line in less.funds { line.levy.rate <= more.funds[at].levy.rate }
   claim less.exact_bill(taxable) <= more.exact_bill(taxable)
 
-  prove every at, line in less.funds { line.levy.rate <= more.funds[at].levy.rate }
   prove every at, line in less.funds {
     exact_charge(less.rules, taxable, line.levy.rate)
       <= exact_charge(less.rules, taxable, more.funds[at].levy.rate)
-  } by {
-    billing.more_never_pays_less(
-      less.rules,
-      taxable,
-      line.levy.rate,
-      taxable,
-      more.funds[at].levy.rate,
-    )
   }
 }
 

@@ -16,13 +16,7 @@ fn median(parcels: [Parcel]) -> Parcel? {
   claim if result is some(middle) { is_median(middle, parcels) }
 
   if parcels.is_empty() { return none }
-  sorted = parcels.sorted_by(parcel => parcel.taxable)
-  at = (parcels.size - 1) / 2
-  prove sorted[at..].count(parcel => parcel.taxable < sorted[at].taxable) == 0
-  prove sorted[..at + 1].count(parcel => parcel.taxable > sorted[at].taxable) == 0
-  prove sorted.count(parcel => parcel.taxable < sorted[at].taxable) <= at
-  prove sorted.count(parcel => parcel.taxable > sorted[at].taxable) <= sorted.size - at - 1
-  sorted[at]
+  parcels.sorted_by(parcel => parcel.taxable)[(parcels.size - 1) / 2]
 }
 
 // One for each class that has any parcels, in the budget's order.
@@ -35,8 +29,6 @@ pub fn typical_parcels(parcels: [Parcel], class_count: Size) -> List<Parcel> {
 
   var by_class = List.filled(class_count, List<Parcel>())
   for at, parcel in parcels {
-    invariant by_class.size == class_count
-    invariant every done in parcels[..at] { done.class < class_count }
     invariant every class, members in by_class {
       identical(members, parcels[..at].filter(done => done.class == class))
     }
