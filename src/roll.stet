@@ -110,12 +110,15 @@ fn Assessor.assess(edit self, row: Row) -> Parcel {
   Parcel { id: row.parcel, class, value, taxable, exemptions: proof_only(exemptions) }
 }
 
+fn is_blank_row(line: Str) -> Bool { line.bytes.all(byte => byte.is_space() or byte == ',') }
+
 // The CSV reader skips an empty line, but refuses a blank one that has the wrong number of cells.
-fn with_blank_lines_emptied(text: Str) -> Text {
+// This is none if there are no blank lines, which saves a copy of a large roll.
+fn with_blank_lines_emptied(text: Str) -> Text? {
+  if not text.split_inclusive('\n').any(line => is_blank_row(line)) { return none }
   var emptied = "", is_in_quotes = false
   for line in text.split_inclusive('\n') {
-    is_blank = not is_in_quotes and line.bytes.all(byte => byte.is_space() or byte == ',')
-    emptied.add(if is_blank { "\n" } else { line })
+    emptied.add(if is_blank_row(line) and not is_in_quotes { "\n" } else { line })
     if line.count("\"") % 2 == 1 { is_in_quotes = not is_in_quotes }
   }
 
@@ -128,7 +131,8 @@ fn read_parcels(text: Str, budget: Budget) -> List<Parcel> {
   }
 
   var assessor = Assessor.new(budget), parcels = List<Parcel>()
-  rows = with_blank_lines_emptied(text)
+  emptied = with_blank_lines_emptied(text)
+  rows: Str = if emptied is some(tidier) { tidier } else { text }
   var reader = csv.named_reader(rows, ',')
   reader.rename_columns(heading => name_key(heading))
   while reader.next() {
