@@ -201,6 +201,9 @@ pub fn Plan.bill(self, taxable: Amount) -> Bill {
   }
 
   claim result.installments.size == @installments and result.installments.sum() == result.total
+  claim every a in result.installments {
+    a >= 0 and every b in result.installments { a - b <= 1 }
+  }
 
   charges = @funds.map(line => @rules.charge(taxable, line.levy.rate))
   total = charges.sum()
