@@ -28,7 +28,8 @@ The spec is a short brief, and local law differs on each of these. This is what 
 - The class's percentage applies first. Every percent exemption is of that assessed value, and all
   of a parcel's exemptions are added together. They apply to every fund.
 - The earliest installments take the odd cents, even if the bill is in whole dollars.
-- A ceiling with more decimals than a rate may have allows the highest printable rate below it.
+- A ceiling may have up to 6 decimals. With more than a rate may have, it allows the highest
+  printable rate below it.
 - A fund that's held back gets its ceiling's rate. No other fund's surplus makes up for it, though
   the Total row nets them. `bills` still prints the bills, and warns on standard error.
 - A shortfall under an amendment that's only proposed doesn't change the exit code.
@@ -38,8 +39,10 @@ The spec is a short brief, and local law differs on each of these. This is what 
   they're also shown all together. All of a run's `--add` options make one more amendment.
 - An amendment, an `--add` or a set of `--adopt`s that would take a fund's need below zero is
   refused. If it's only impossible along with other amendments, the report says so and goes on.
+  An `--add` is judged with the adopted amendments in the budget.
 - Names match whatever their case and outer spaces. A blank, repeated or unknown name is refused,
-  and so is an unknown key in the budget. Adopting an amendment twice adopts it once.
+  and so is an unknown key in the budget. Adopting an amendment twice adopts it once, and two
+  `--add`s for one fund are added together.
 - A roll with no taxable value is refused. Blank rows in it are skipped.
 - There's no ceiling but a stated one, so a rate may take more than the whole taxable value.
 - Control characters in a name are printed as U+FFFD. In the bills, a name that a spreadsheet would

@@ -56,19 +56,46 @@ The parcels are UTF-8 CSV, as in [example/parcels.csv](example/parcels.csv), wit
 `250000` or `"$250,000.00"`, and semicolons separate a parcel's exemptions.
 
 ## What's proved, and what's tested
-These are proved for every calculation that returns an answer:
+The proofs are about the figures that the program works out, from the input as it was read. They
+cover every calculation that returns an answer, and rely on the claims of Stet's own libraries.
+
+**Rates**
 - A fund's rate raises what it needs or else is at its ceiling, it's never above that ceiling, and
-  no lower printable rate would raise enough.
+  no lower printable rate would raise enough. A ceiling allows just the rates that are within it.
+- The run ends as short just when some fund has no rate within its ceiling that would be enough.
+  Otherwise the bills pay for the whole budget. The rate that a short fund is said to need is the
+  lowest that would do.
+- The town's rate is the sum of the funds' rates. A bill is that rate on the taxable value, give or
+  take half a cent or dollar for each fund.
+- The search for the rates always ends, and never overflows.
+
+**Bills**
 - Each charge is the tax rounded to the nearest cent or dollar, and is never negative.
 - A fund's revenue is the sum of its charges, and the town's is the sum of every parcel's bill.
 - A bill's installments add up to it. None is negative, and no two are more than a cent apart.
-- A taxable value is never above the parcel's value, and an exemption never raises a charge at a
-  given rate.
-- A fund with the same need and ceiling gets the same rate and revenue, whether it's shown under
-  an amendment or adopted.
+- Each parcel's taxable value follows from the value, class and exemptions that its row names, with
+  no exemption taken twice. It's never above the parcel's value, and never below zero.
+- At the same rates, an exemption never raises a bill. It can raise the rates, as NOTES.md explains.
+- A typical parcel has the median taxable value in its class, and every class with parcels has one.
 
-Reading the files and options, choosing the amendments and typical properties, printing the figures
-and shortfalls, and the exit codes are only tested. Tests compare the bills and the report's totals
-with a model that tries every rate. That the search ends and nothing overflows is tested on the
-largest amounts, and overflow is also checked at run time. With five funds and ten amendments,
-100,000 parcels take about a second.
+**Amendments**
+- Adopting amendments adds each one's changes once, and leaves the others proposed.
+- Whatever has been adopted already, the rates and revenue that are worked out for an amendment are
+  those that adopting it brings on the same roll. The same goes for all the amendments together.
+- An amendment in the file, or from `--add`, is only accepted if it's possible by itself.
+- If no fund needs more than before, no rate or bill is higher.
+
+**Only tested**
+- Reading the JSON, the CSV's rows and cells, amounts and options. That includes that valid files
+  are accepted, that each row becomes one parcel, and which names count as the same.
+- Printing: which figure goes in which cell, which amendment goes under which heading, the Change
+  and Surplus columns, the wording of a shortfall, and the exit code that stands for each outcome.
+
+For those, tests compare all that both commands print, and their exit codes, with a model that tries
+every rate. Its towns are tiny, with three funds, up to three amendments, any of them adopted, and
+up to three `--add`s. A script checks the built program on 100,000 parcels and on the largest
+amounts. With five funds and ten amendments, those parcels take about a second.
+
+**Checked at run time**
+- Outside the search for the rates, an overflow or a bad index stops the program, and never gives a
+  wrong figure.
