@@ -9,10 +9,10 @@ The spec is a short brief, and local law differs on each of these. This is what 
 - **What does a ceiling limit?** One fund's rate. There's no ceiling on the town's rate, since the
   spec doesn't say which fund would give way.
 - **What's a typical property?** The parcel with the median bill in each class.
-- **Does rule 6 hold once the rates are set again?** It can't, beside rules 1 and 2, so it's taken to
-  compare bills at the same rates. An exemption shrinks the base, which can push a rate up a step.
-  That raises other parcels' bills, and can raise its own. If $1,000 is needed from one $100,000
-  parcel, $1 off its value takes the rate from 10.00 to 10.01, and its bill to $1,000.99.
+- **Does rule 6 hold once the rates are set again?** It can't, beside rules 1 and 2, so it's taken
+  to compare bills at the same rates. An exemption shrinks the base, which can push a rate up a
+  step. That raises other parcels' bills, and can raise its own. If $1,000 is needed from one
+  $100,000 parcel, $1 off its value takes the rate from 10.00 to 10.01, and its bill to $1,000.99.
 
 ## Rules that must always hold
 1. A fund's rate raises what the fund needs, unless its ceiling prevents that.
