@@ -11,6 +11,10 @@ test "anything doubtful is refused" {
   expect parse_amount(text) is none
 }
 
+test "a point that may separate thousands, or a comma that's plainly decimal, is refused" {
+  expect parse_amount(each("250.000", "$1.500", "0,125")) is none
+}
+
 expect parse_amount("1000000000000.01") is none
 
 test "amounts are written with every decimal place" {
