@@ -43,6 +43,8 @@ The spec is a short brief, and local law differs on each of these. This is what 
 - Names match whatever their case and outer spaces. A blank, repeated or unknown name is refused,
   and so is an unknown key in the budget. Adopting an amendment twice adopts it once, and two
   `--add`s for one fund are added together.
+- In the roll or an `--add`, an amount whose point or comma may mean the other is refused, such as
+  `250.000`, `12,50` or `0,125`. Spare zeros are fine otherwise, as in `250000.0000`.
 - A roll with no taxable value is refused. Blank rows in it are skipped.
 - There's no ceiling but a stated one, so a rate may take more than the whole taxable value.
 - Control characters in a name are printed as U+FFFD. In the bills, a name that a spreadsheet would

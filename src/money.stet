@@ -17,8 +17,13 @@ pub fn parse_amount(text: Str) -> Amount? {
   plain = digits.replace(",", "")
   if not plain.bytes.all(byte => byte.is_digit() or byte == '.') { return none }
 
-  // A misplaced comma may be a decimal comma, as in 12,50, which mustn't be read as 1250.
+  // A misplaced comma may be a decimal comma, as in 12,50 or 0,125, which mustn't be dropped.
   if digits != plain and digits != plain.with_commas() { return none }
+  if digits.starts_with("0,") { return none }
+
+  // A point that stands where a comma could, as in 250.000, may separate thousands.
+  (whole, fraction) = plain.cut('.')
+  if 1 <= whole.size <= 3 and whole != "0" and fraction?.size == 3 { return none }
   Amount.of((try Usd.read(plain)).units)
 }
 
