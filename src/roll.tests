@@ -32,6 +32,17 @@ test "a blank row is skipped however many cells it has, and still counts as a li
   expect refusal("a,Home,1,\n{blank}\nb,Shop,1,") == `line 4: the budget has no class named "Shop"`
 }
 
+test "a blank row is skipped above the header too, and whatever makes it blank" {
+  header = each("\u{feff},,,\r\n", "\"\",\"\",\"\",\"\"\n") + "parcel,class,value,exemptions"
+  expect refusal("a,Home,1,", header) == "accepted"
+  expect refusal("a,Home,1,\n{each(`""`, `"",""`, "\u{a0}")}") == "accepted"
+}
+
+test "other columns are ignored even if they share a heading" {
+  header = "parcel,class,value,exemptions," + each("Owner,Owner", "note,Note", " , ")
+  expect refusal("a,Home,1,,x,y", header) == "accepted"
+}
+
 test "a blank line inside a quoted cell is part of that cell" {
   roll = read_roll("parcel,class,value,exemptions\n\"a\n , \nb\",Home,1,", town)
   expect roll[0].id == "a\n , \nb"
