@@ -1,3 +1,4 @@
+import random
 import ./billing { Rules }
 import ./budget { Class, Exemption }
 
@@ -68,4 +69,99 @@ test "a comma that splits a value, or a missing column, is refused" {
 test "a roll with nothing to tax is refused" {
   expect refusal(each("", "a,Home,0,", "a,Home,25000,Homestead"))
     == "no parcel has any taxable value"
+}
+
+table Filler | text: Str {
+  nothing    | ""
+  space      | " "
+  tab        | "\t"
+  hard_space | "\u{a0}"
+}
+
+table Other | heading: Str {
+  owner     | "Owner"
+  shouted   | "OWNER"
+  unnamed   | ""
+  spaced    | " "
+}
+
+data BlankRow { cells: Int, filler: Filler } where 1 <= cells <= 8
+
+// `note` goes in each of the other columns.
+data Lot {
+  id: Text,
+  is_farm: Bool,
+  value: Amount,
+  has_exemption: [Bool; 6],
+  note: Text,
+  blanks_below: List<BlankRow>,
+}
+
+// A roll, and the choices that a program has when it exports one.
+data Sheet {
+  has_byte_order_mark: Bool,
+  has_crlf: Bool,
+  quotes_every_cell: Bool,
+  column_seed: u8,
+  others: List<Other>,
+  blanks_above: List<BlankRow>,
+  lots: List<Lot>,
+}
+
+fn Sheet.line(self, cells: [Text]) -> Text {
+  written = cells.map(cell => {
+    needs_quotes = cell.bytes.any(byte => byte is '"' | ',' | '\r' | '\n')
+    if needs_quotes or @quotes_every_cell { "\"{cell.replace(`"`, `""`)}\"" } else { cell }
+  })
+
+  written.join(",") + if @has_crlf { "\r\n" } else { "\n" }
+}
+
+// Every row is shuffled in the same way.
+fn Sheet.row(self, take cells: List<Text>) -> Text {
+  var rng = random.new(@column_seed)
+  rng.shuffle(edit cells)
+  @line(cells)
+}
+
+fn Sheet.blank_lines(self, rows: [BlankRow]) -> Text {
+  rows.map(row => @line(List.filled(row.cells, "{row.filler.text}"))).join("")
+}
+
+fn Sheet.text(self) -> Text {
+  var text = if @has_byte_order_mark { "\u{feff}" } else { "" }
+  text += @blank_lines(@blanks_above)
+  headings: List<Text> = ["Parcel", "Class", "Value", "Exemptions"]
+  text += @row(headings + @others.map(other => "{other.heading}"))
+  for lot in @lots {
+    var exemptions = List<Text>()
+    for at, has in lot.has_exemption {
+      if has { exemptions.push("E{at}") }
+    }
+
+    class = if lot.is_farm { "Farm" } else { "Home" }
+    cells: List<Text> = [lot.id, class, money.dollars(lot.value), exemptions.join("; ")]
+    text += @row(cells + @others.map(_ => lot.note)) + @blank_lines(lot.blanks_below)
+  }
+
+  text
+}
+
+test "however a roll is exported, each row becomes its parcel" (drawn: Sheet) {
+  var sheet = copy drawn
+  for at, edit lot in sheet.lots { lot.id = "{lot.id}/{at}".trim() }
+
+  // Each set of these has a different worth.
+  exemptions = List.filled_by(6, at => Exemption { name: "E{at}", relief: :amount(2.pow(at)) })
+  parcels = read_parcels(sheet.text(), Budget { ..town, exemptions })
+  expect parcels.size == sheet.lots.size
+  for at, lot in sheet.lots {
+    var taxable: Int = if lot.is_farm { (lot.value + 1) / 2 } else { lot.value }
+    for bit, has in lot.has_exemption {
+      if has { taxable -= 2.pow(bit) }
+    }
+
+    expect parcels[at].id == lot.id and (parcels[at].class == 1) == lot.is_farm
+    expect parcels[at].value == lot.value and parcels[at].taxable == max(taxable, 0)
+  }
 }
