@@ -45,7 +45,8 @@ The spec is a short brief, and local law differs on each of these. This is what 
   `--add`s for one fund are added together.
 - In the roll or an `--add`, an amount whose point or comma may mean the other is refused, such as
   `250.000`, `12,50` or `0,125`. Spare zeros are fine otherwise, as in `250000.0000`.
-- A roll with no taxable value is refused. Blank rows in it are skipped.
+- A roll with no taxable value is refused. Blank rows in it are skipped, even above the header.
+  Every other row needs as many cells as the header, and each of the four columns may be there once.
 - There's no ceiling but a stated one, so a rate may take more than the whole taxable value.
 - Control characters in a name are printed as U+FFFD. In the bills, a name that a spreadsheet would
   run as a formula gets a `'` before it.

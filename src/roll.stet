@@ -31,9 +31,33 @@ spec fn reliefs_at(positions: [Size], exemptions: [Exemption]) -> [Relief] {
 
 pub type Roll = List<Parcel> where it.any(parcel => parcel.taxable > 0)
 
+// The cells of one row that matter.
+type Row { parcel: Str, class: Str, value: Str, exemptions: Str }
+
+// Where those cells are, and how many a row has in all.
+type Columns { count: Size, parcel: Size, class: Size, value: Size, exemptions: Size }
+
+fn column_named(name: Str, keys: [Text]) -> Size {
+  if keys.count(key => key == name) > 1 {
+    fail Mistake { message: "column \"{name}\" is listed twice" }
+  }
+
+  keys.find_where(key => key == name)
+    else fail Mistake { message: "there's no column named \"{name}\"" }
+}
+
 // The exemptions column is required even if it's empty, so that a misspelled heading can't drop
 // them.
-data Row is csv.Csv { parcel: Text, class: Text, value: Text, exemptions: Text }
+fn Columns.new(headings: [Text]) -> Columns {
+  keys = headings.map(heading => name_key(heading))
+  Columns {
+    count: headings.size,
+    parcel: column_named("parcel", keys),
+    class: column_named("class", keys),
+    value: column_named("value", keys),
+    exemptions: column_named("exemptions", keys),
+  }
+}
 
 // Turns rows into parcels, and remembers which it has seen.
 type Assessor { budget: read Budget, classes: Names, exemptions: Names, seen: Names }
@@ -110,19 +134,13 @@ fn Assessor.assess(edit self, row: Row) -> Parcel {
   Parcel { id: row.parcel, class, value, taxable, exemptions: proof_only(exemptions) }
 }
 
-fn is_blank_row(line: Str) -> Bool { line.bytes.all(byte => byte.is_space() or byte == ',') }
-
-// The CSV reader skips an empty line, but refuses a blank one that has the wrong number of cells.
-// This is none if there are no blank lines, which saves a copy of a large roll.
-fn with_blank_lines_emptied(text: Str) -> Text? {
-  if not text.split_inclusive('\n').any(line => is_blank_row(line)) { return none }
-  var emptied = "", is_in_quotes = false
-  for line in text.split_inclusive('\n') {
-    emptied.add(if is_blank_row(line) and not is_in_quotes { "\n" } else { line })
-    if line.count("\"") % 2 == 1 { is_in_quotes = not is_in_quotes }
+// Spreadsheets leave blank rows, even above the header. This returns false if only those are left.
+fn next_filled_row(edit reader: csv.Reader) -> Bool {
+  while reader.next() {
+    if not reader.row.all(cell => cell.is_blank()) { return true }
   }
 
-  emptied
+  false
 }
 
 fn read_parcels(text: Str, budget: Budget) -> List<Parcel> {
@@ -131,13 +149,24 @@ fn read_parcels(text: Str, budget: Budget) -> List<Parcel> {
   }
 
   var assessor = Assessor.new(budget), parcels = List<Parcel>()
-  emptied = with_blank_lines_emptied(text)
-  rows: Str = if emptied is some(tidier) { tidier } else { text }
-  var reader = csv.named_reader(rows, ',')
-  reader.rename_columns(heading => name_key(heading))
-  while reader.next() {
-    if reader.row.all(cell => cell.is_blank()) { continue }  // Spreadsheets leave such rows.
-    row = reader.decode<Row>(csv.RecordOptions { trim_cells: true })
+  var reader = csv.reader(text.trim_end(), ',')  // It would refuse a last line that ends in a CR.
+  if not next_filled_row(edit reader) { return parcels }
+  columns = Columns.new(reader.row) catch e { fail e.at("line {reader.line}") }
+  while next_filled_row(edit reader) {
+    cells = reader.row
+
+    // An extra cell may be the only sign that a comma has split a value.
+    if cells.size != columns.count {
+      fail csv.ParseError { line: reader.line, kind: :wrong_cell_count }
+    }
+
+    row = Row {
+      parcel: cells[columns.parcel].trim(),
+      class: cells[columns.class].trim(),
+      value: cells[columns.value].trim(),
+      exemptions: cells[columns.exemptions],
+    }
+
     parcels.push(assessor.assess(row) catch e { fail e.at("line {reader.line}") })
   }
 
@@ -153,7 +182,6 @@ pub fn read_roll(text: Str, budget: Budget) -> Roll {
     fail match e {
       Mistake(mistake) => mistake
       csv.ParseError(error) => Mistake { message: "{error}" }
-      csv.RecordError(error) => Mistake { message: "{error}" }
     }
   }
 

@@ -63,7 +63,13 @@ test "a comma that splits a value, or a missing column, is refused" {
   expect refusal("a,Home,250,000,")
     == "a row has a different number of cells than the header, on line 2"
   expect refusal("a,Home,1,", header: "parcel,class,value,exemption")
-    == "exemptions: there's no column with this name (no field matches 'exemption'), on line 2"
+    == `line 1: there's no column named "exemptions"`
+}
+
+test "a short row, or a second column of one of the four, is refused" {
+  expect refusal("a,Home,1") == "a row has a different number of cells than the header, on line 2"
+  expect refusal("a,Home,1,,2", header: "\nparcel,class,value,exemptions, Value")
+    == `line 2: column "value" is listed twice`
 }
 
 test "a roll with nothing to tax is refused" {
