@@ -59,6 +59,11 @@ test "a mistake in a row is refused, with its line" {
     == `line 2: the value "-1" isn't dollars and cents from 0 to a trillion`
 }
 
+test "a zero-width space doesn't hide a repeated or blank parcel" {
+  expect refusal("a,Home,1,\na\u{200b},Home,1,") == "line 3: parcel \"a\u{200b}\" is listed twice"
+  expect refusal("\u{200b},Home,1,") == "line 2: every parcel needs a name"
+}
+
 test "a comma that splits a value, or a missing column, is refused" {
   expect refusal("a,Home,250,000,")
     == "a row has a different number of cells than the header, on line 2"
