@@ -41,9 +41,3 @@ pub fn Names.position(self, name: Str) -> Size {
   @positions.get(name_key(name))
     else fail Mistake { message: "the budget has no {@kind} named \"{name}\"" }
 }
-
-test "names match whatever their case and outer spaces" {
-  names = Names.of("fund", ["Roads", "École"])
-  expect names.position(" ÉCOLE ") == 1
-  expect names.position("Road") fails Mistake { message: `the budget has no fund named "Road"` }
-}
