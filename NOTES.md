@@ -40,9 +40,9 @@ The spec is a short brief, and local law differs on each of these. This is what 
 - An amendment, an `--add` or a set of `--adopt`s that would take a fund's need below zero is
   refused. If it's only impossible along with other amendments, the report says so and goes on.
   An `--add` is judged with the adopted amendments in the budget.
-- Names match whatever their case and outer spaces. A blank, repeated or unknown name is refused,
-  and so is an unknown key in the budget. Adopting an amendment twice adopts it once, and two
-  `--add`s for one fund are added together.
+- Names match whatever their case, and whatever spaces or invisible marks are around them. A blank,
+  repeated or unknown name is refused, and so is an unknown key in the budget. Adopting an amendment
+  twice adopts it once, and two `--add`s for one fund are added together.
 - In the roll or an `--add`, an amount whose point or comma may mean the other is refused, such as
   `250.000`, `12,50` or `0,125`. Spare zeros are fine otherwise, as in `250000.0000`.
 - A roll with no taxable value is refused. Blank rows in it are skipped, even above the header.

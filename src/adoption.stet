@@ -1,7 +1,7 @@
 // Proofs that what the hearing is told about amendments is what happens if they're adopted. Each
 // compares the budget `now`, which has adopted `passed`, with `later`, which has adopted more.
-import unicode { name_key }
 import ./budget { Amendment, Budget, Change, changes_in, exact_change, is_amended, is_possible }
+import ./names { key_of }
 import ./plan { Plan, same_funds_give_same_levies }
 import ./roll { Roll }
 
@@ -28,8 +28,8 @@ pub proof fn an_amendment_is_as_shown(
     shown == Plan.new(later, roll)
   }
 
-  spec keys = passed_later.map(name => name_key(name))
-  prove keys == passed.map(name => name_key(name)) + [name_key(amendment.name)]
+  spec keys = passed_later.map(name => key_of(name))
+  prove keys == passed.map(name => key_of(name)) + [key_of(amendment.name)]
   prove every i, each in now.amendments { each.is_among(keys) == (i == at) }
   only_one_is_among(now.amendments, keys, at)
   adopting_more(budget, passed, passed_later, now, later)
@@ -53,7 +53,7 @@ pub proof fn all_together_are_as_shown(
   claim is_possible(now.funds, changes)
   claim if Plan.new(now, roll).amended(changes) returns shown { shown == Plan.new(later, roll) }
 
-  spec keys = passed_later.map(name => name_key(name))
+  spec keys = passed_later.map(name => key_of(name))
   prove now.amendments.filter(each => each.is_among(keys)) == now.amendments
   adopting_more(budget, passed, passed_later, now, later)
   amended_plan_is_the_later_one(now, later, roll, changes)
@@ -86,8 +86,8 @@ proof fn adopting_more(
   now: Budget,
   later: Budget,
 ) {
-  spec first = passed.map(name => name_key(name))
-  spec keys = passed_later.map(name => name_key(name))
+  spec first = passed.map(name => key_of(name))
+  spec keys = passed_later.map(name => key_of(name))
   spec changes = changes_in(now.amendments.filter(each => each.is_among(keys)))
 
   require every key in first { keys.has(key) }

@@ -1,11 +1,10 @@
 // What the town has to raise, and the rules that it bills by.
-import unicode { name_key }
 import ./assessment { Percent, Relief }
 import ./billing { Rate, Rules }
 import ./installments
 import ./mistake { Mistake }
 import ./money { Amount, Cents }
-import ./names { Names }
+import ./names { Names, key_of }
 
 pub data Class { name: Text, assessed_at: Percent }
 pub data Exemption { name: Text, relief: Relief }
@@ -36,14 +35,14 @@ pub fn Budget.exemption_names(self) -> Names {
 }
 
 pub fn Budget.fund_names(self) -> Names {
-  claim if succeeds { result.keys == @funds.map(fund => name_key(fund.name)) }
+  claim if succeeds { result.keys == @funds.map(fund => key_of(fund.name)) }
 
   Names.of("fund", @funds.map(fund => fund.name))
 }
 
 pub fn Budget.amendment_names(self) -> Names {
   claim if succeeds {
-    result.keys == @amendments.map(amendment => name_key(amendment.name))
+    result.keys == @amendments.map(amendment => key_of(amendment.name))
   }
 
   Names.of("amendment", @amendments.map(amendment => amendment.name))
@@ -109,18 +108,18 @@ pub fn Budget.proposed_changes(self) -> List<Change> {
   @amendments.flat_map(amendment => amendment.changes)
 }
 
-// `keys` are names as `name_key` gives them.
-pub spec fn Amendment.is_among(self, keys: [Text]) -> Bool { keys.has(name_key(@name)) }
+// `keys` are names as `key_of` gives them.
+pub spec fn Amendment.is_among(self, keys: [Text]) -> Bool { keys.has(key_of(@name)) }
 
 pub spec fn have_distinct_names(amendments: [Amendment]) -> Bool {
   every j in 0..amendments.size {
-    every i in 0..j { name_key(amendments[i].name) != name_key(amendments[j].name) }
+    every i in 0..j { key_of(amendments[i].name) != key_of(amendments[j].name) }
   }
 }
 
 // The budget with the named amendments in its funds' needs. Naming one twice adopts it once.
 pub fn Budget.adopting(self, passed: [Text]) -> Budget {
-  spec keys = passed.map(name => name_key(name))
+  spec keys = passed.map(name => key_of(name))
   spec carried = @amendments.filter(amendment => amendment.is_among(keys))
 
   // Each amendment that passed is counted once and announced, and each other one is still proposed.

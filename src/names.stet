@@ -1,6 +1,14 @@
 // Finds things by the names that people type, whatever their case or the spaces around them.
-import unicode { name_key }
+import unicode
 import ./mistake { Mistake }
+
+// Drops the outer spaces, and the invisible marks that come with pasted text.
+pub fn trimmed(name: Str) -> Str {
+  unicode.trim_where(name, char => char.is_space() or unicode.is_default_ignorable(char))
+}
+
+// Two names are the same if their keys are.
+pub fn key_of(name: Str) -> Text { unicode.name_key(trimmed(name)) }
 
 // The position of each name in a list. `kind` says what they name, for messages.
 pub type Names {
@@ -13,7 +21,7 @@ pub type Names {
   claim every at, key in @keys { @positions.get(key) == at }
 
 pub fn Names.of(kind: Str, list: [Text]) -> Names {
-  claim if succeeds { result.keys == list.map(name => name_key(name)) }
+  claim if succeeds { result.keys == list.map(name => key_of(name)) }
 
   var names = Names { kind }
   for name in list { names.add(name) }
@@ -21,10 +29,10 @@ pub fn Names.of(kind: Str, list: [Text]) -> Names {
 }
 
 pub fn Names.add(edit self, name: Str) {
-  claim succeeds == (name_key(name) != "" and not (old @keys).has(name_key(name)))
-  claim if succeeds { @keys == old @keys + [name_key(name)] }
+  claim succeeds == (key_of(name) != "" and not (old @keys).has(key_of(name)))
+  claim if succeeds { @keys == old @keys + [key_of(name)] }
 
-  key = name_key(name)
+  key = key_of(name)
   if key.is_empty() { fail Mistake { message: "every {@kind} needs a name" } }
   if @positions.has(key) {
     fail Mistake { message: "{@kind} \"{name}\" is listed twice" }
@@ -35,9 +43,9 @@ pub fn Names.add(edit self, name: Str) {
 }
 
 pub fn Names.position(self, name: Str) -> Size {
-  claim succeeds == @keys.has(name_key(name))
-  claim if succeeds { result < @keys.size and @keys[result] == name_key(name) }
+  claim succeeds == @keys.has(key_of(name))
+  claim if succeeds { result < @keys.size and @keys[result] == key_of(name) }
 
-  @positions.get(name_key(name))
+  @positions.get(key_of(name))
     else fail Mistake { message: "the budget has no {@kind} named \"{name}\"" }
 }

@@ -1,11 +1,10 @@
 // The town's parcels, read from a CSV file. README.md describes it.
 import csv
-import unicode { name_key }
 import ./assessment { Relief, exact_taxable }
 import ./budget { Budget, Class, Exemption }
 import ./mistake { Mistake }
 import ./money { Amount }
-import ./names { Names }
+import ./names { Names, key_of, trimmed }
 
 // `class` and `exemptions` are positions in the budget's lists.
 pub data Parcel {
@@ -49,7 +48,7 @@ fn column_named(name: Str, keys: [Text]) -> Size {
 // The exemptions column is required even if it's empty, so that a misspelled heading can't drop
 // them.
 fn Columns.new(headings: [Text]) -> Columns {
-  keys = headings.map(heading => name_key(heading))
+  keys = headings.map(heading => key_of(heading))
   Columns {
     count: headings.size,
     parcel: column_named("parcel", keys),
@@ -61,8 +60,8 @@ fn Columns.new(headings: [Text]) -> Columns {
 
 // Turns rows into parcels, and remembers which it has seen.
 type Assessor { budget: read Budget, classes: Names, exemptions: Names, seen: Names }
-  claim @classes.keys == @budget.classes.map(class => name_key(class.name))
-  claim @exemptions.keys == @budget.exemptions.map(exemption => name_key(exemption.name))
+  claim @classes.keys == @budget.classes.map(class => key_of(class.name))
+  claim @exemptions.keys == @budget.exemptions.map(exemption => key_of(exemption.name))
 
 fn Assessor.new(budget: Budget) -> Assessor {
   Assessor {
@@ -76,7 +75,7 @@ fn Assessor.new(budget: Budget) -> Assessor {
 fn names_in(cell: Str) -> List<Str> {
   var names = List<Str>()
   for part in cell.split(';') {
-    name = unicode.trim(part)
+    name = trimmed(part)
     if not name.is_empty() { names.push(name) }
   }
 
@@ -87,7 +86,7 @@ fn Assessor.find_exemptions(self, names: [Str]) -> List<Size> {
   claim if succeeds {
     result.size == names.size and every at, position in result {
       position < @exemptions.keys.size
-        and @exemptions.keys[position] == name_key(names[at])
+        and @exemptions.keys[position] == key_of(names[at])
         and result.count_of(position) == 1
     }
   }
@@ -112,13 +111,13 @@ fn Assessor.assess(edit self, row: Row) -> Parcel {
   claim if succeeds {
     result.id == row.parcel
       and money.parse_amount(row.value) == result.value
-      and name_key(@budget.classes[result.class].name) == name_key(row.class)
+      and key_of(@budget.classes[result.class].name) == key_of(row.class)
   }
 
   spec named = names_in(row.exemptions)
   claim if succeeds {
     result.exemptions.size == named.size and every at, position in result.exemptions {
-      name_key(@budget.exemptions[position].name) == name_key(named[at])
+      key_of(@budget.exemptions[position].name) == key_of(named[at])
     }
   }
 
