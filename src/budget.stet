@@ -14,6 +14,11 @@ pub data Fund { name: Text, need: Amount, ceiling: Rate? }
 // budget's funds.
 pub data Change { fund: Size, cents: Cents }
 
+// Says that it's this amount, for the fund with this name.
+pub spec fn Change.adds(self, cents: Int, name: Str, funds: [Fund]) -> Bool {
+  @cents == cents and @fund < funds.size and key_of(funds[@fund].name) == key_of(name)
+}
+
 pub data Amendment { name: Text, changes: List<Change> }
 
 pub data Budget {

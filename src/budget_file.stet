@@ -5,7 +5,7 @@ import ./billing { Decimals, Rate, Rounding, Rules }
 import ./budget { Amendment, Budget, Change, Class, Exemption, Fund, amend }
 import ./installments
 import ./mistake { Mistake }
-import ./names { Names }
+import ./names { Names, key_of }
 
 type TwoPlaces = Decimal(2)
 type SixPlaces = Decimal(6)
@@ -48,22 +48,33 @@ fn ExemptionEntry.exemption(self) -> Exemption {
   }
 }
 
-fn FundEntry.fund(self, decimals: Decimals) -> Fund {
-  claim result.need == @needs.units
-
-  // A printable rate is allowed just if it's within the ceiling as the file states it.
-  claim every rate: Rate {
-    (result.ceiling is some(highest) and rate > highest)
+// A printable rate is allowed just if it's within the ceiling as the file states it.
+spec fn FundEntry.is_kept_by(self, fund: Fund, decimals: Decimals) -> Bool {
+  fund.name == @name and fund.need == @needs.units and every rate: Rate {
+    (fund.ceiling is some(highest) and rate > highest)
       == (@ceiling is some(stated) and rate * 1_000_000 > stated.units * 10.power(decimals))
   }
+}
+
+fn FundEntry.fund(self, decimals: Decimals) -> Fund {
+  claim @is_kept_by(result, decimals)
 
   ceiling = @ceiling.map(stated => highest_rate_within(stated, decimals))
   Fund { name: @name, need: @needs.units, ceiling }
 }
 
+// Each amount goes in full to the fund that it's written beside, and there's no other change.
+spec fn AmendmentEntry.is_kept_by(self, amendment: Amendment, funds: [Fund]) -> Bool {
+  amendment.name == @name
+    and amendment.changes.size == @changes.size
+    and every at, entry in @changes.entry_list() {
+      amendment.changes[at].adds(entry.value.units, entry.key, funds)
+    }
+}
+
 fn AmendmentEntry.amendment(self, funds: [Fund], fund_names: Names) -> Amendment {
-  proved require fund_names.keys.size == funds.size
-  claim if succeeds { result.fits(funds) }
+  proved require fund_names.keys == funds.map(fund => key_of(fund.name))
+  claim if succeeds { result.fits(funds) and @is_kept_by(result, funds) }
 
   var changes = List<Change>(), named = Names.of("fund", [])
   for fund, amount in @changes {
@@ -75,13 +86,24 @@ fn AmendmentEntry.amendment(self, funds: [Fund], fund_names: Names) -> Amendment
   Amendment { name: @name, changes }
 }
 
-pub fn read_budget(text: Str) -> Budget {
+fn budget_in(file: BudgetFile) -> Budget {
+  // No fund is lost, and each ceiling is counted in the decimals that the rates will have.
+  claim if succeeds {
+    result.funds.size == file.funds.size and every at, entry in file.funds {
+      entry.is_kept_by(result.funds[at], result.rules.decimals)
+    }
+  }
+
+  claim if succeeds {
+    result.amendments.size == file.amendments.size and every at, entry in file.amendments {
+      entry.is_kept_by(result.amendments[at], result.funds)
+    }
+  }
+
   claim if succeeds {
     every amendment in result.amendments { amendment.fits(result.funds) }
   }
 
-  // Strict, since a misspelled "ceiling" that was skipped would let a rate go over it.
-  file = json.decode_strict<BudgetFile>(text) catch e { fail Mistake { message: "{e}" } }
   var budget = Budget {
     town: file.town,
     rules: Rules { per: file.rate_per, decimals: file.rate_decimals, rounding: file.round_to },
@@ -107,4 +129,14 @@ pub fn read_budget(text: Str) -> Budget {
   _ = budget.exemption_names()
   _ = budget.amendment_names()
   budget
+}
+
+pub fn read_budget(text: Str) -> Budget {
+  claim if succeeds {
+    every amendment in result.amendments { amendment.fits(result.funds) }
+  }
+
+  // Strict, since a misspelled "ceiling" that was skipped would let a rate go over it.
+  file = json.decode_strict<BudgetFile>(text) catch e { fail Mistake { message: "{e}" } }
+  budget_in(file)
 }
