@@ -26,6 +26,9 @@ pub fn typical_parcels(parcels: [Parcel], class_count: Size) -> List<Parcel> {
   }
 
   claim every parcel in parcels { result.any(typical => typical.class == parcel.class) }
+  claim every j in 0..result.size {
+    every i in 0..j { result[i].class < result[j].class }
+  }
 
   var by_class = List.filled(class_count, List<Parcel>())
   for at, parcel in parcels {
