@@ -9,10 +9,20 @@ The spec is a short brief, and local law differs on each of these. This is what 
 - **What does a ceiling limit?** One fund's rate. There's no ceiling on the town's rate, since the
   spec doesn't say which fund would give way.
 - **What's a typical property?** The parcel with the median bill in each class.
-- **Does rule 6 hold once the rates are set again?** It can't, beside rules 1 and 2, so it's taken
-  to compare bills at the same rates. An exemption shrinks the base, which can push a rate up a
-  step. That raises other parcels' bills, and can raise its own. If $1,000 is needed from one
-  $100,000 parcel, $1 off its value takes the rate from 10.00 to 10.01, and its bill to $1,000.99.
+- **Is it acceptable that an exemption can raise its own parcel's bill?** It shrinks the base, which
+  can push a rate up a step. If $1,000 is needed from one $100,000 parcel, $1 off its value takes
+  the rate from 10.00 to 10.01, and its bill to $1,000.99. Rules 1 and 2 force that, so rule 6
+  compares bills at the same rates. The alternative is to cap such a bill, which then isn't the
+  printed rate.
+- **Should an `--add` that passes be adoptable?** It's only shown. To bill for it, the clerk writes
+  it into the budget as an amendment. The alternative is for `bills` to take `--add` too.
+- **Should the bills be written for Excel?** They're plain UTF-8 with each parcel's name as it is,
+  so that another program can import them. A spreadsheet may take a name such as 007 or 3-4 for a
+  number or a date, and Excel may garble accents. The alternative is a `'` before such names, which
+  Excel shows, and a byte-order mark.
+- **May one amendment depend on another?** No. If a cut is only possible after another amendment has
+  passed, the budget is refused, even with that one adopted. The alternative is to accept it, and
+  report it as impossible until then.
 
 ## Rules that must always hold
 1. A fund's rate raises what the fund needs, unless its ceiling prevents that.
@@ -20,7 +30,7 @@ The spec is a short brief, and local law differs on each of these. This is what 
 3. No rate is above its ceiling, and a fund that's held back by one is reported as short.
 4. The revenue that's reported is exactly what the bills add up to.
 5. A bill's installments add up to that bill.
-6. An exemption never raises a bill, and never takes one below zero.
+6. At the same rates, an exemption never raises a bill. It never takes one below zero.
 7. What the hearing is told about an amendment is what happens if it's adopted.
 
 ## Other rules
@@ -44,7 +54,8 @@ The spec is a short brief, and local law differs on each of these. This is what 
   repeated or unknown name is refused, and so is an unknown key in the budget. Adopting an amendment
   twice adopts it once, and two `--add`s for one fund are added together.
 - In the roll or an `--add`, an amount whose point or comma may mean the other is refused, such as
-  `250.000`, `12,50` or `0,125`. Spare zeros are fine otherwise, as in `250000.0000`.
+  `250.000`, `12,50` or `0,125`. Spare zeros are fine otherwise, as in `250000.0000`. In the
+  budget a point is always decimal, so `52.400` is $52.40.
 - A roll with no taxable value is refused. Blank rows in it are skipped, even above the header.
   Every other row needs as many cells as the header, and each of the four columns may be there once.
 - There's no ceiling but a stated one, so a rate may take more than the whole taxable value.

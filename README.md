@@ -33,7 +33,7 @@ Part of what the first one prints:
 
 Both commands take `--adopt`. It can be repeated, and so can `--add`, where `Library=-500` is a cut.
 The exit code is 0 if every fund is paid for, 1 if a ceiling leaves one short, 2 for a mistake in
-the input, and 3 if the output couldn't be written.
+the input, and 3 if the output couldn't be written. A pipe that's closed early gives 141.
 
 ## The two files
 The budget is JSON, as in [example/budget.json](example/budget.json). Amounts are dollars, up to a
@@ -62,6 +62,7 @@ cover every calculation that returns an answer, and rely on the claims of Stet's
 **Rates**
 - A fund's rate raises what it needs or else is at its ceiling, it's never above that ceiling, and
   no lower printable rate would raise enough. A ceiling allows just the rates that are within it.
+- The budget has each fund that its file lists, with the need and the ceiling that are stated there.
 - The run ends as short just when some fund has no rate within its ceiling that would be enough.
   Otherwise the bills pay for the whole budget. The rate that a short fund is said to need is the
   lowest that would do.
@@ -80,21 +81,29 @@ cover every calculation that returns an answer, and rely on the claims of Stet's
 
 **Amendments**
 - Adopting amendments adds each one's changes once, and leaves the others proposed.
-- Whatever has been adopted already, the rates and revenue that are worked out for an amendment are
-  those that adopting it brings on the same roll. The same goes for all the amendments together.
-- An amendment in the file, or from `--add`, is only accepted if it's possible by itself.
+- Whatever has been adopted already, if an amendment in the file can be adopted, the rates and
+  revenue that are worked out for it are those that adopting it brings on the same roll. The same
+  goes for all of the file's amendments together. An `--add` can't be adopted, but its rates follow
+  the rules above.
+- Each amount in an amendment or an `--add` goes in full to the fund that it names. Either is only
+  accepted if it's possible by itself.
 - If no fund needs more than before, no rate or bill is higher.
 
 **Only tested**
 - Reading the JSON, the CSV's rows and cells, amounts and options. That includes that valid files
-  are accepted, that each row becomes one parcel, and which names count as the same.
+  are accepted, that each row becomes one parcel, and which names count as the same. It also
+  includes handing on what was read unchanged, such as the budget, its settings, classes and
+  exemptions, and the `--adopt`s.
+- That the earliest installments take the odd cents.
 - Printing: which figure goes in which cell, which amendment goes under which heading, the Change
   and Surplus columns, the wording of a shortfall, and the exit code that stands for each outcome.
 
 For those, tests compare all that both commands print, and their exit codes, with a model that tries
 every rate. Its towns are tiny, with three funds, up to three amendments, any of them adopted, and
-up to three `--add`s. A script checks the built program on 100,000 parcels and on the largest
-amounts. With five funds and ten amendments, those parcels take about a second.
+up to three `--add`s. Other tests draw amounts of any size, names with invisible marks around them,
+and rolls in the ways that programs export them. A script checks the built program on 100,000
+parcels and on the largest amounts. With five funds and ten amendments, those parcels take about a
+second.
 
 **Checked at run time**
 - Outside the search for the rates, an overflow or a bad index stops the program, and never gives a
