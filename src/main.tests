@@ -87,7 +87,7 @@ test "bills that leave a fund short come with a warning" with scenarios {
   })
 }
 
-// See the open question about exemptions in NOTES.md.
+// The owner has accepted this, as NOTES.md records.
 test "an exemption can push the rates up a step, and with them its own parcel's bill"
     with scenarios {
   in_town(() => {
