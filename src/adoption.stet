@@ -15,6 +15,7 @@ pub proof fn an_amendment_is_as_shown(
   later: Budget,
   at: Int,
 ) {
+  require roll.bases.size == budget.funds.size
   require budget.adopting(passed) returns adopted and adopted == now
   require 0 <= at < now.amendments.size
 
@@ -46,6 +47,7 @@ pub proof fn all_together_are_as_shown(
   later: Budget,
   changes: [Change],
 ) {
+  require roll.bases.size == budget.funds.size
   require budget.adopting(passed) returns adopted and adopted == now
   require passed_later == passed + now.amendments.map(amendment => amendment.name)
   require budget.adopting(passed_later) returns adopted and adopted == later
@@ -104,7 +106,7 @@ proof fn adopting_more(
 }
 
 proof fn amended_plan_is_the_later_one(now: Budget, later: Budget, roll: Roll, changes: [Change]) {
-  require differs_by(later, now, changes)
+  require differs_by(later, now, changes), roll.bases.size == now.funds.size
   claim is_possible(now.funds, changes)
   claim if Plan.new(now, roll).amended(changes) returns shown { shown == Plan.new(later, roll) }
 

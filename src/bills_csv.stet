@@ -5,7 +5,7 @@ import printf { replace_control_chars }
 import ./budget { Budget }
 import ./money { plain }
 import ./plan { Plan }
-import ./roll { Parcel, Roll }
+import ./roll { Roll }
 
 fn write_header(edit writer: csv.Writer, plan: Plan) {
   for heading in ["Parcel", "Class", "Value", "Taxable"] { writer.write_cell(heading) }
@@ -18,12 +18,13 @@ fn write_header(edit writer: csv.Writer, plan: Plan) {
   writer.end_row()
 }
 
-fn write_bill(edit writer: csv.Writer, budget: Budget, plan: Plan, parcel: Parcel) {
-  bill = plan.bill(parcel.taxable)
+fn write_bill(edit writer: csv.Writer, budget: Budget, roll: Roll, plan: Plan, place: Size) {
+  parcel = roll.parcels[place]
+  bill = plan.bill(place)
   writer.write_cell(replace_control_chars(parcel.id))
   writer.write_cell(replace_control_chars(budget.classes[parcel.class].name))
   writer.write_cell(plain(parcel.value))
-  writer.write_cell(plain(parcel.taxable))
+  writer.write_cell(plain(roll.taxable(place)))
   for charge in bill.charges { writer.write_cell(plain(charge)) }
   writer.write_cell(plain(bill.total))
   for payment in bill.installments { writer.write_cell(plain(payment)) }
@@ -35,8 +36,8 @@ pub fn write_bills(budget: Budget, roll: Roll, plan: Plan, print: fn([u8]) fails
 
   var writer = csv.Writer.for_people(',', line_ending: :lf)
   write_header(edit writer, plan)
-  for parcel in roll {
-    write_bill(edit writer, budget, plan, parcel)
+  for place in 0..roll.parcels.size {
+    write_bill(edit writer, budget, roll, plan, place)
     print(writer.take_text())
   }
 }

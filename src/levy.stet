@@ -2,7 +2,7 @@
 import ./billing { Rate, Rules, exact_charge }
 import ./money { Amount, Cents }
 
-// The taxable value of each parcel. With nothing to tax, no rate could raise anything.
+// Each parcel's taxable value for one fund. With nothing to tax, no rate could raise anything.
 pub type Base = List<Amount> where it.any(taxable => taxable > 0)
 
 // A fund's rate, and what the bills add up to at that rate.

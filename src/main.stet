@@ -42,7 +42,7 @@ table Outcome | exit_code: u8 {
 
 // Rates are only ever set on a roll that was assessed by the same budget's classes and exemptions.
 claim before Plan.new(budget, roll) {
-  every parcel in roll { parcel.is_assessed_by(budget.classes, budget.exemptions) }
+  roll.is_assessed_by(budget) and every parcel in roll.parcels { parcel.fits(budget) }
 }
 
 fn read_text(file: cli.File) -> Text {

@@ -5,7 +5,7 @@ import ./budget { Budget, Change }
 import ./levy { exact_revenue }
 import ./money { Cents, dollar_change, dollars }
 import ./plan { Plan }
-import ./roll { Parcel, Roll }
+import ./roll { Roll }
 import ./typical
 
 // The first `labels` columns are aligned left, and the figures after them right.
@@ -19,9 +19,9 @@ fn table_of(rows: [List<Text>], labels: Int) -> Text {
 fn line_of(text: Str) -> Text { "{printf.replace_control_chars(text)}\n" }
 
 fn heading(budget: Budget, roll: Roll) -> Text {
-  parcels = roll.size.with_noun("parcel", "parcels")
-  value = dollars(roll.sum(parcel => i128(parcel.value)))
-  taxable = dollars(roll.sum(parcel => i128(parcel.taxable)))
+  parcels = roll.parcels.size.with_noun("parcel", "parcels")
+  value = dollars(roll.parcels.sum(parcel => i128(parcel.value)))
+  taxable = dollars(roll.bases[0].sum(each => i128(each)))
   rules = budget.rules
   per = "${rules.per.with_commas()} of taxable value"
   var text = line_of(budget.town)
@@ -41,7 +41,7 @@ fn figures_of(plan: Plan) -> List<Figures> {
     result[at].name == line.fund.name
       and result[at].need == line.fund.need
       and result[at].rate == line.levy.rate
-      and result[at].revenue == exact_revenue(plan.rules, plan.base, line.levy.rate)
+      and result[at].revenue == exact_revenue(plan.rules, line.base, line.levy.rate)
   }
 
   // The last row is the sum of the others, and its revenue is what the bills add up to.
@@ -49,7 +49,7 @@ fn figures_of(plan: Plan) -> List<Figures> {
   spec total = result[plan.funds.size]
   claim total.rate == funds.sum(row => row.rate) and total.need == funds.sum(row => row.need)
   claim total.revenue == funds.sum(row => row.revenue)
-  claim total.revenue == plan.base.sum(taxable => plan.exact_bill(taxable))
+  claim total.revenue == plan.billed()
 
   var rows = List<Figures>()
   for line in plan.funds {
@@ -100,15 +100,16 @@ pub fn shortfalls(plan: Plan) -> Text {
   text
 }
 
-fn typical_table(budget: Budget, plan: Plan, examples: [Parcel]) -> Text {
+fn typical_table(budget: Budget, roll: Roll, plan: Plan, examples: [Size]) -> Text {
   var rows: List<List<Text>> = [["Typical property", "Parcel", "Value", "Taxable", "Bill"]]
-  for parcel in examples {
+  for place in examples {
+    parcel = roll.parcels[place]
     rows.push([
       budget.classes[parcel.class].name,
       parcel.id,
       dollars(parcel.value),
-      dollars(parcel.taxable),
-      dollars(plan.bill(parcel.taxable).total),
+      dollars(roll.taxable(place)),
+      dollars(plan.bill(place).total),
     ])
   }
 
@@ -136,45 +137,48 @@ fn rate_changes(plan: Plan, amended: Plan) -> Text {
   table_of(rows, labels: 1)
 }
 
-fn bill_changes(budget: Budget, plan: Plan, amended: Plan, examples: [Parcel]) -> Text {
+fn bill_changes(budget: Budget, roll: Roll, plan: Plan, amended: Plan, examples: [Size]) -> Text {
   var rows: List<List<Text>> = [["Typical property", "New bill", "Change"]]
-  for parcel in examples {
-    before = plan.bill(parcel.taxable).total
-    after = amended.bill(parcel.taxable).total
+  for place in examples {
+    parcel = roll.parcels[place]
+    before = plan.bill(place).total
+    after = amended.bill(place).total
     rows.push([budget.classes[parcel.class].name, dollars(after), dollar_change(after - before)])
   }
 
   table_of(rows, labels: 1)
 }
 
-fn effects(budget: Budget, plan: Plan, changes: [Change], examples: [Parcel]) -> Text {
+fn effects(budget: Budget, roll: Roll, plan: Plan, changes: [Change], examples: [Size]) -> Text {
   // Cuts that are possible one at a time may not be together.
   amended = plan.amended(changes) catch e { return line_of("That isn't possible: {e.message}.") }
 
   rates = rate_changes(plan, amended) + shortfalls(amended)
-  "{rates}\n{bill_changes(budget, plan, amended, examples)}"
+  "{rates}\n{bill_changes(budget, roll, plan, amended, examples)}"
 }
 
 pub fn hearing_report(budget: Budget, roll: Roll, plan: Plan) -> Text {
   proved require plan.is_for(budget, roll)
 
-  examples = typical.typical_parcels(roll, budget.classes.size)
+  examples = typical.typical_parcels(roll, plan, budget.classes.size)
   var sections: List<Text> = [
     heading(budget, roll),
     rate_table(plan) + shortfalls(plan),
-    typical_table(budget, plan, examples),
+    typical_table(budget, roll, plan, examples),
   ]
   for amendment in budget.amendments {
     sections.push(
       line_of("== Amendment: {amendment.name} ==")
-        + effects(budget, plan, amendment.changes, examples)
+        + effects(budget, roll, plan, amendment.changes, examples)
     )
   }
 
   // Each rate is rounded up to a printable one, so the separate effects needn't add up to this.
   if budget.amendments.size > 1 {
     changes = budget.proposed_changes()
-    sections.push("== All the amendments together ==\n" + effects(budget, plan, changes, examples))
+    sections.push(
+      "== All the amendments together ==\n" + effects(budget, roll, plan, changes, examples)
+    )
   }
 
   sections.join("\n")

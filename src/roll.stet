@@ -1,34 +1,78 @@
 // The town's parcels, read from a CSV file. README.md describes it.
 import csv
 import ./assessment { Relief, exact_taxable }
-import ./budget { Budget, Class, Exemption }
+import ./budget { Budget }
+import ./levy { Base }
 import ./mistake { Mistake }
 import ./money { Amount }
 import ./names { Names, key_of, trimmed }
 
 // `class` and `exemptions` are positions in the budget's lists.
-pub data Parcel {
-  id: Text,
-  class: Size,
-  value: Amount,
-  taxable: Amount,
-  exemptions: ProofOnly<List<Size>> = proof_only([]),
+pub data Parcel { id: Text, class: Size, value: Amount, exemptions: List<Size> = [] }
+
+// Says that the budget has the parcel's class and exemptions, and that no exemption is taken twice.
+pub spec fn Parcel.fits(self, budget: Budget) -> Bool {
+  @class < budget.classes.size and every at in @exemptions {
+    at < budget.exemptions.size and @exemptions.count_of(at) == 1
+  }
 }
 
-// Says that the taxable value follows from the parcel's value, class and exemptions, and that no
-// exemption is taken twice.
-pub spec fn Parcel.is_assessed_by(self, classes: [Class], exemptions: [Exemption]) -> Bool {
-  @class < classes.size
-    and (every at in @exemptions { at < exemptions.size and @exemptions.count_of(at) == 1 })
-    and @taxable
-      == exact_taxable(@value, classes[@class].assessed_at, reliefs_at(@exemptions, exemptions))
+spec fn reliefs_at(positions: [Size], budget: Budget) -> [Relief] {
+  positions.map(at => budget.exemptions.get(at)?.relief else :amount(0))
 }
 
-spec fn reliefs_at(positions: [Size], exemptions: [Exemption]) -> [Relief] {
-  positions.map(at => if at < exemptions.size { exemptions[at].relief } else { :amount(0) })
+// Says that this taxable value follows from the parcel's value, class and exemptions.
+spec fn Parcel.is_taxed_on(self, taxable: Int, budget: Budget) -> Bool {
+  @class < budget.classes.size
+    and taxable
+      == exact_taxable(@value, budget.classes[@class].assessed_at, reliefs_at(@exemptions, budget))
 }
 
-pub type Roll = List<Parcel> where it.any(parcel => parcel.taxable > 0)
+fn Parcel.taxable(self, budget: Budget) -> Amount {
+  claim @is_taxed_on(result, budget)
+
+  reliefs = @exemptions.map(at => budget.exemptions[at].relief)
+  assessment.taxable_value(@value, budget.classes[@class].assessed_at, reliefs)
+}
+
+// Other modules refer to a parcel by its `place`, which is its position in the roll.
+pub type Roll {
+  pub readonly parcels: List<Parcel>,
+  pub readonly bases: List<Frozen<Base>>,  // One for each fund, in the budget's order.
+}
+  claim every base in @bases { base.size == @parcels.size }
+
+// Says that each parcel's taxable value for each fund is the one that this budget gives it.
+pub spec fn Roll.is_assessed_by(self, budget: Budget) -> Bool {
+  @bases.size == budget.funds.size and every base in @bases {
+    every place, parcel in @parcels { parcel.is_taxed_on(base[place], budget) }
+  }
+}
+
+fn base_for(fund: Size, parcels: [Parcel], budget: Budget) -> Base {
+  claim if succeeds {
+    result.size == parcels.size
+      and every place, parcel in parcels { parcel.is_taxed_on(result[place], budget) }
+  }
+
+  Base.of(parcels.map(parcel => parcel.taxable(budget))) else fail Mistake {
+    message: "no parcel has any taxable value for fund \"{budget.funds[fund].name}\"",
+  }
+}
+
+// Fails if some fund has nothing to tax.
+pub fn Roll.new(take parcels: List<Parcel>, budget: Budget) -> Roll {
+  claim if succeeds {
+    result.parcels == old parcels and result.is_assessed_by(budget)
+  }
+
+  var bases = List<Frozen<Base>>()
+  for fund in 0..budget.funds.size { bases.push(Frozen.of(base_for(fund, parcels, budget))) }
+  Roll { parcels, bases }
+}
+
+// A parcel's one taxable value, which is the same for every fund.
+pub fn Roll.taxable(self, place: Size) -> Amount { @bases[0][place] }
 
 // The cells of one row that matter.
 type Row { parcel: Str, class: Str, value: Str, exemptions: Str }
@@ -105,7 +149,7 @@ fn Assessor.find_exemptions(self, names: [Str]) -> List<Size> {
 }
 
 fn Assessor.assess(edit self, row: Row) -> Parcel {
-  claim if succeeds { result.is_assessed_by(@budget.classes, @budget.exemptions) }
+  claim if succeeds { result.fits(@budget) }
 
   // The value, the class and the exemptions are those that the row names.
   claim if succeeds {
@@ -128,9 +172,7 @@ fn Assessor.assess(edit self, row: Row) -> Parcel {
   }
 
   exemptions = @find_exemptions(names_in(row.exemptions))
-  reliefs = exemptions.map(at => @budget.exemptions[at].relief)
-  taxable = assessment.taxable_value(value, @budget.classes[class].assessed_at, reliefs)
-  Parcel { id: row.parcel, class, value, taxable, exemptions: proof_only(exemptions) }
+  Parcel { id: row.parcel, class, value, exemptions }
 }
 
 // Spreadsheets leave blank rows, even above the header. This returns false if only those are left.
@@ -144,7 +186,7 @@ fn next_filled_row(edit reader: csv.Reader) -> Bool {
 
 fn read_parcels(text: Str, budget: Budget) -> List<Parcel> {
   claim if succeeds {
-    every parcel in result { parcel.is_assessed_by(budget.classes, budget.exemptions) }
+    every parcel in result { parcel.fits(budget) }
   }
 
   var assessor = Assessor.new(budget), parcels = List<Parcel>()
@@ -174,7 +216,7 @@ fn read_parcels(text: Str, budget: Budget) -> List<Parcel> {
 
 pub fn read_roll(text: Str, budget: Budget) -> Roll {
   claim if succeeds {
-    every parcel in result { parcel.is_assessed_by(budget.classes, budget.exemptions) }
+    result.is_assessed_by(budget) and every parcel in result.parcels { parcel.fits(budget) }
   }
 
   parcels = read_parcels(text, budget) catch e {
@@ -184,5 +226,5 @@ pub fn read_roll(text: Str, budget: Budget) -> Roll {
     }
   }
 
-  Roll.of(parcels) else fail Mistake { message: "no parcel has any taxable value" }
+  Roll.new(parcels, budget)
 }

@@ -1,6 +1,6 @@
 import random
 import ./billing { Rules }
-import ./budget { Class, Exemption }
+import ./budget { Class, Exemption, Fund }
 
 const town = Budget {
   town: "Alder",
@@ -11,7 +11,7 @@ const town = Budget {
     Exemption { name: "Homestead", relief: :amount(25_000_00) },
     Exemption { name: "Veteran", relief: :percent(10) },
   ],
-  funds: [],
+  funds: [Fund { name: "General", need: 0, ceiling: none }],
 }
 
 fn refusal(rows: Str, header: Str = "parcel,class,value,exemptions") -> Text {
@@ -22,9 +22,10 @@ fn refusal(rows: Str, header: Str = "parcel,class,value,exemptions") -> Text {
 test "a spreadsheet's export is read, with columns of its own" {
   text = "\u{feff}Owner, Parcel ,Class,Value,Exemptions\r\n"
     + "Ann,1,home,\"$200,000\",Homestead; veteran\r\n,,,,\r\nBo, 2 ,Farm,80000.50,\r\n"
-  expect read_roll(text, town)
-      .map(parcel => (parcel.id, parcel.class, parcel.value, parcel.taxable))
-    == [("1", 0, 200_000_00, 155_000_00), ("2", 1, 80_000_50, 40_000_25)]
+  roll = read_roll(text, town)
+  expect roll.parcels.map(parcel => (parcel.id, parcel.class, parcel.value))
+    == [("1", 0, 200_000_00), ("2", 1, 80_000_50)]
+  expect roll.bases[0].value == [155_000_00, 40_000_25]
 }
 
 test "a blank row is skipped however many cells it has, and still counts as a line" {
@@ -46,7 +47,7 @@ test "other columns are ignored even if they share a heading" {
 
 test "a blank line inside a quoted cell is part of that cell" {
   roll = read_roll("parcel,class,value,exemptions\n\"a\n , \nb\",Home,1,", town)
-  expect roll[0].id == "a\n , \nb"
+  expect roll.parcels[0].id == "a\n , \nb"
 }
 
 test "a mistake in a row is refused, with its line" {
@@ -77,9 +78,9 @@ test "a short row, or a second column of one of the four, is refused" {
     == `line 2: column "value" is listed twice`
 }
 
-test "a roll with nothing to tax is refused" {
+test "a roll with nothing to tax is refused, even for a fund that needs nothing" {
   expect refusal(each("", "a,Home,0,", "a,Home,25000,Homestead"))
-    == "no parcel has any taxable value"
+    == `no parcel has any taxable value for fund "General"`
 }
 
 table Filler | text: Str {
@@ -164,7 +165,8 @@ test "however a roll is exported, each row becomes its parcel" (drawn: Sheet) {
 
   // Each set of these has a different worth.
   exemptions = List.filled_by(6, at => Exemption { name: "E{at}", relief: :amount(2.pow(at)) })
-  parcels = read_parcels(sheet.text(), Budget { ..town, exemptions })
+  budget = Budget { ..town, exemptions }
+  parcels = read_parcels(sheet.text(), budget)
   expect parcels.size == sheet.lots.size
   for at, lot in sheet.lots {
     var taxable: Int = if lot.is_farm { (lot.value + 1) / 2 } else { lot.value }
@@ -173,6 +175,6 @@ test "however a roll is exported, each row becomes its parcel" (drawn: Sheet) {
     }
 
     expect parcels[at].id == lot.id and (parcels[at].class == 1) == lot.is_farm
-    expect parcels[at].value == lot.value and parcels[at].taxable == max(taxable, 0)
+    expect parcels[at].value == lot.value and parcels[at].taxable(budget) == max(taxable, 0)
   }
 }
