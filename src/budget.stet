@@ -7,7 +7,16 @@ import ./money { Amount, Cents }
 import ./names { Names, key_of }
 
 pub data Class { name: Text, assessed_at: Percent }
-pub data Exemption { name: Text, relief: Relief }
+
+// `funds` are the positions of those that it counts for. Without that list, it counts for all.
+pub data Exemption { name: Text, relief: Relief, funds: List<Size>? = none }
+
+pub fn Exemption.counts_for(self, fund: Size) -> Bool {
+  claim result == (@funds is none or (@funds is some(listed) and listed.has(fund)))
+
+  if @funds is some(listed) { listed.has(fund) } else { true }
+}
+
 pub data Fund { name: Text, need: Amount, ceiling: Rate? }
 
 // Adds `cents` to what a fund needs, or cuts it if that's negative. `fund` is a position in the

@@ -1,6 +1,6 @@
 // Reads the budget's JSON file. README.md describes it.
 import json { Json }
-import ./assessment { Percent }
+import ./assessment { Percent, Relief }
 import ./billing { Decimals, Rate, Rounding, Rules }
 import ./budget { Amendment, Budget, Change, Class, Exemption, Fund, amend }
 import ./installments
@@ -12,12 +12,13 @@ type SixPlaces = Decimal(6)
 type Dollars = TwoPlaces where 0 <= it <= 1_000_000_000_000, "must be from 0 to a trillion"
 type Ceiling = SixPlaces where it >= 0, "can't be negative"
 type FundEntries = List<FundEntry> where it.size > 0, "must list at least one fund"
+type FundList = List<Text> where it.size > 0, "must list at least one fund"
 
 // A semicolon separates a parcel's exemptions in the roll.
 type ExemptionName = Text where not it.contains(";"), "can't contain a semicolon"
 
 data ClassEntry { name: Text, assessed_percent: Percent = 100 }
-data ExemptionEntry { name: ExemptionName, amount: Dollars?, percent: Percent? }
+data ExemptionEntry { name: ExemptionName, amount: Dollars?, percent: Percent?, funds: FundList? }
 data FundEntry { name: Text, needs: Dollars, ceiling: Ceiling? }
 data AmendmentEntry { name: Text, changes: Map<Text, TwoPlaces> }
 
@@ -40,12 +41,22 @@ fn highest_rate_within(ceiling: Ceiling, decimals: Decimals) -> Rate {
   i128(ceiling.units) * 10.pow(decimals) / 1_000_000
 }
 
-fn ExemptionEntry.exemption(self) -> Exemption {
+fn ExemptionEntry.relief(self) -> Relief {
   match (@amount, @percent) {
-    (some(amount), none) => Exemption { name: @name, relief: :amount(amount.units) }
-    (none, some(percent)) => Exemption { name: @name, relief: :percent(percent) }
+    (some(amount), none) => :amount(amount.units)
+    (none, some(percent)) => :percent(percent)
     else => fail Mistake { message: "exemption \"{@name}\" needs either an amount or a percent" }
   }
+}
+
+fn ExemptionEntry.exemption(self, fund_names: Names) -> Exemption {
+  relief = @relief()
+  listed = @funds else return Exemption { name: @name, relief }
+  funds = fund_names.positions_of(listed.map(name => name[..])) catch e {
+    fail e.at("exemption \"{@name}\"")
+  }
+
+  Exemption { name: @name, relief, funds }
 }
 
 // A printable rate is allowed just if it's within the ceiling as the file states it.
@@ -112,11 +123,12 @@ fn budget_in(file: BudgetFile) -> Budget {
       name: entry.name,
       assessed_at: entry.assessed_percent,
     }),
-    exemptions: file.exemptions.map(entry => entry.exemption()),
+    exemptions: [],
     funds: file.funds.map(entry => entry.fund(file.rate_decimals)),
   }
 
   fund_names = budget.fund_names()
+  budget.exemptions = file.exemptions.map(entry => entry.exemption(fund_names))
   for entry in file.amendments {
     amendment = entry.amendment(budget.funds, fund_names) catch e {
       fail e.at("amendment \"{entry.name}\"")

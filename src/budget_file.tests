@@ -82,3 +82,18 @@ test "an amendment can't change one fund twice by spelling it another way" {
   expect refusal(`"roads": 80`, `"roads": 80, "Roads": 80`)
     == `amendment "Plow": fund "Roads" is listed twice`
 }
+
+test "an exemption may list the funds that it counts for" {
+  budget = read_budget(sample.replace(`25000`, `25000, "funds": [" roads", "GENERAL"]`))
+  expect budget.exemptions[0].funds == [1, 0] and budget.exemptions[1].funds is none
+}
+
+test "an exemption has to list real funds, at least one and each only once" {
+  expect refusal("25000", `1, "funds": []`) == `"exemptions[0].funds": must list at least one fund`
+  expect refusal("25000", `1, "funds": ["Roads", "Parks"]`)
+    == `exemption "Homestead": the budget has no fund named "Parks"`
+  expect refusal("25000", `1, "funds": [""]`)
+    == `exemption "Homestead": the budget has no fund named ""`
+  expect refusal("25000", `1, "funds": ["Roads", "roads "]`)
+    == `exemption "Homestead": fund "roads " is listed twice`
+}

@@ -49,3 +49,26 @@ pub fn Names.position(self, name: Str) -> Size {
   @positions.get(key_of(name))
     else fail Mistake { message: "the budget has no {@kind} named \"{name}\"" }
 }
+
+// Fails if a name is unknown, or is there twice.
+pub fn Names.positions_of(self, names: [Str]) -> List<Size> {
+  claim if succeeds {
+    result.size == names.size and every at, position in result {
+      position < @keys.size
+        and @keys[position] == key_of(names[at])
+        and result.count_of(position) == 1
+    }
+  }
+
+  var positions = List<Size>()
+  for name in names {
+    position = @position(name)
+    if positions.has(position) {
+      fail Mistake { message: "{@kind} \"{name}\" is listed twice" }
+    }
+
+    positions.push(position)
+  }
+
+  positions
+}

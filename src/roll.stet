@@ -17,21 +17,25 @@ pub spec fn Parcel.fits(self, budget: Budget) -> Bool {
   }
 }
 
-spec fn reliefs_at(positions: [Size], budget: Budget) -> [Relief] {
-  positions.map(at => budget.exemptions.get(at)?.relief else :amount(0))
+// The parcel's exemptions that count for this fund.
+spec fn Parcel.exact_reliefs(self, fund: Size, budget: Budget) -> [Relief] {
+  @exemptions
+    .filter(at => at < budget.exemptions.size and budget.exemptions[at].counts_for(fund))
+    .map(at => if at < budget.exemptions.size { budget.exemptions[at].relief } else { :amount(0) })
 }
 
-// Says that this taxable value follows from the parcel's value, class and exemptions.
-spec fn Parcel.is_taxed_on(self, taxable: Int, budget: Budget) -> Bool {
+// Says that this taxable value for the fund follows from the parcel's value, class and exemptions.
+spec fn Parcel.is_taxed_on(self, taxable: Int, fund: Size, budget: Budget) -> Bool {
   @class < budget.classes.size
     and taxable
-      == exact_taxable(@value, budget.classes[@class].assessed_at, reliefs_at(@exemptions, budget))
+      == exact_taxable(@value, budget.classes[@class].assessed_at, @exact_reliefs(fund, budget))
 }
 
-fn Parcel.taxable(self, budget: Budget) -> Amount {
-  claim @is_taxed_on(result, budget)
+fn Parcel.taxable(self, fund: Size, budget: Budget) -> Amount {
+  claim @is_taxed_on(result, fund, budget)
 
-  reliefs = @exemptions.map(at => budget.exemptions[at].relief)
+  counted = @exemptions.filter(at => budget.exemptions[at].counts_for(fund))
+  reliefs = counted.map(at => budget.exemptions[at].relief)
   assessment.taxable_value(@value, budget.classes[@class].assessed_at, reliefs)
 }
 
@@ -44,18 +48,18 @@ pub type Roll {
 
 // Says that each parcel's taxable value for each fund is the one that this budget gives it.
 pub spec fn Roll.is_assessed_by(self, budget: Budget) -> Bool {
-  @bases.size == budget.funds.size and every base in @bases {
-    every place, parcel in @parcels { parcel.is_taxed_on(base[place], budget) }
+  @bases.size == budget.funds.size and every fund, base in @bases {
+    every place, parcel in @parcels { parcel.is_taxed_on(base[place], fund, budget) }
   }
 }
 
 fn base_for(fund: Size, parcels: [Parcel], budget: Budget) -> Base {
   claim if succeeds {
     result.size == parcels.size
-      and every place, parcel in parcels { parcel.is_taxed_on(result[place], budget) }
+      and every place, parcel in parcels { parcel.is_taxed_on(result[place], fund, budget) }
   }
 
-  Base.of(parcels.map(parcel => parcel.taxable(budget))) else fail Mistake {
+  Base.of(parcels.map(parcel => parcel.taxable(fund, budget))) else fail Mistake {
     message: "no parcel has any taxable value for fund \"{budget.funds[fund].name}\"",
   }
 }
@@ -126,28 +130,6 @@ fn names_in(cell: Str) -> List<Str> {
   names
 }
 
-fn Assessor.find_exemptions(self, names: [Str]) -> List<Size> {
-  claim if succeeds {
-    result.size == names.size and every at, position in result {
-      position < @exemptions.keys.size
-        and @exemptions.keys[position] == key_of(names[at])
-        and result.count_of(position) == 1
-    }
-  }
-
-  var positions = List<Size>()
-  for name in names {
-    position = @exemptions.position(name)
-    if positions.has(position) {
-      fail Mistake { message: "exemption \"{name}\" is listed twice" }
-    }
-
-    positions.push(position)
-  }
-
-  positions
-}
-
 fn Assessor.assess(edit self, row: Row) -> Parcel {
   claim if succeeds { result.fits(@budget) }
 
@@ -171,7 +153,7 @@ fn Assessor.assess(edit self, row: Row) -> Parcel {
     message: "the value \"{row.value}\" isn't dollars and cents from 0 to a trillion",
   }
 
-  exemptions = @find_exemptions(names_in(row.exemptions))
+  exemptions = @exemptions.positions_of(names_in(row.exemptions))
   Parcel { id: row.parcel, class, value, exemptions }
 }
 

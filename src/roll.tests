@@ -83,6 +83,31 @@ test "a roll with nothing to tax is refused, even for a fund that needs nothing"
     == `no parcel has any taxable value for fund "General"`
 }
 
+// Homestead counts for both funds, Veteran for the first and Senior for the second.
+const school_town = Budget {
+  ..town,
+  exemptions: [
+    Exemption { name: "Homestead", relief: :amount(25_000_00) },
+    Exemption { name: "Veteran", relief: :percent(10), funds: [0] },
+    Exemption { name: "Senior", relief: :amount(80_000_00), funds: [1] },
+  ],
+  funds: town.funds + [Fund { name: "School", need: 0, ceiling: none }],
+}
+
+test "each fund's taxable value is after just the exemptions that count for it" {
+  rows = "a,Home,200000,Homestead;Veteran\nb,Farm,200000,Senior;Veteran\nc,Home,70000,Senior"
+  roll = read_roll("parcel,class,value,exemptions\n{rows}", school_town)
+  expect roll.bases[0].value == [155_000_00, 90_000_00, 70_000_00]
+  expect roll.bases[1].value == [175_000_00, 20_000_00, 0]
+}
+
+test "a fund whose exemptions leave it nothing to tax is named" {
+  expect read_roll(
+    "parcel,class,value,exemptions\na,Home,70000,Senior",
+    school_town,
+  ) fails Mistake { message: `no parcel has any taxable value for fund "School"` }
+}
+
 table Filler | text: Str {
   nothing    | ""
   space      | " "
@@ -175,6 +200,6 @@ test "however a roll is exported, each row becomes its parcel" (drawn: Sheet) {
     }
 
     expect parcels[at].id == lot.id and (parcels[at].class == 1) == lot.is_farm
-    expect parcels[at].value == lot.value and parcels[at].taxable(budget) == max(taxable, 0)
+    expect parcels[at].value == lot.value and parcels[at].taxable(0, budget) == max(taxable, 0)
   }
 }

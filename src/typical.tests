@@ -1,5 +1,5 @@
 import ./billing { Rules }
-import ./budget { Budget, Class, Fund }
+import ./budget { Budget, Class, Exemption, Fund }
 import ./money
 import ./roll { Parcel }
 
@@ -34,4 +34,27 @@ test "at most half of a class is on either side of its typical parcel" (values: 
     expect 2 * values.count(value => value < typical.value) < values.size
     expect 2 * values.count(value => value > typical.value) <= values.size
   }
+}
+
+// The second fund taxes a parcel with the exemption on $100 less.
+fn two_funds(second_need: money.Amount) -> Budget {
+  Budget {
+    ..town,
+    exemptions: [Exemption { name: "Senior", relief: :amount(100_00), funds: [1] }],
+    funds: town.funds + [Fund { name: "School", need: second_need, ceiling: none }],
+  }
+}
+
+test "parcels are ranked by bill, then by their summed taxable values, then by place" {
+  senior = Parcel { id: "senior", class: 0, value: 300_00, exemptions: [0] }
+  other = Parcel { id: "other", class: 0, value: 240_00 }
+  expect typical_among([other, senior], two_funds(50_00))[0].id == "senior"
+  expect typical_among([senior, other], two_funds(0))[0].id == "other"
+
+  dearer = Parcel { ..other, value: 260_00 }
+  expect typical_among([dearer, senior], two_funds(0))[0].id == "senior"
+
+  tied = Parcel { ..other, value: 250_00 }
+  expect typical_among([senior, tied], two_funds(0))[0].id == "senior"
+  expect typical_among([tied, senior], two_funds(0))[0].id == "other"
 }
