@@ -17,7 +17,15 @@ pub fn Exemption.counts_for(self, fund: Size) -> Bool {
   if @funds is some(listed) { listed.has(fund) } else { true }
 }
 
-pub data Fund { name: Text, need: Amount, ceiling: Rate? }
+// `district` is a position in the budget's districts. Without one, the whole town pays the fund.
+pub data Fund { name: Text, need: Amount, ceiling: Rate?, district: Size? = none }
+
+// Says whether a parcel pays this fund if it's in just these districts.
+pub fn Fund.is_paid_in(self, districts: [Size]) -> Bool {
+  claim result == (@district is none or any each in districts { @district == each })
+
+  if @district is some(district) { districts.has(district) } else { true }
+}
 
 // Adds `cents` to what a fund needs, or cuts it if that's negative. `fund` is a position in the
 // budget's funds.
@@ -35,6 +43,7 @@ pub data Budget {
   rules: Rules,
   installments: installments.Count,
   classes: List<Class>,
+  districts: List<Text> = [],
   exemptions: List<Exemption>,
   funds: List<Fund>,
   amendments: List<Amendment> = [],  // These are only proposed, so `funds` leaves them out.
@@ -43,6 +52,8 @@ pub data Budget {
 
 // Each of these fails if a name is blank or repeated.
 pub fn Budget.class_names(self) -> Names { Names.of("class", @classes.map(class => class.name)) }
+
+pub fn Budget.district_names(self) -> Names { Names.of("district", @districts) }
 
 pub fn Budget.exemption_names(self) -> Names {
   Names.of("exemption", @exemptions.map(exemption => exemption.name))
@@ -89,6 +100,7 @@ pub spec fn is_amended(amended: [Fund], funds: [Fund], changes: [Change]) -> Boo
     amended[at].need == fund.need + exact_change(changes, at)
       and amended[at].name == fund.name
       and amended[at].ceiling == fund.ceiling
+      and amended[at].district == fund.district
   }
 }
 

@@ -14,12 +14,13 @@ type Ceiling = SixPlaces where it >= 0, "can't be negative"
 type FundEntries = List<FundEntry> where it.size > 0, "must list at least one fund"
 type FundList = List<Text> where it.size > 0, "must list at least one fund"
 
-// A semicolon separates a parcel's exemptions in the roll.
-type ExemptionName = Text where not it.contains(";"), "can't contain a semicolon"
+// A semicolon separates a parcel's exemptions in the roll, and its districts.
+type ListedName = Text where not it.contains(";"), "can't contain a semicolon"
 
 data ClassEntry { name: Text, assessed_percent: Percent = 100 }
-data ExemptionEntry { name: ExemptionName, amount: Dollars?, percent: Percent?, funds: FundList? }
-data FundEntry { name: Text, needs: Dollars, ceiling: Ceiling? }
+data DistrictEntry { name: ListedName }
+data ExemptionEntry { name: ListedName, amount: Dollars?, percent: Percent?, funds: FundList? }
+data FundEntry { name: Text, needs: Dollars, ceiling: Ceiling?, district: Text? }
 data AmendmentEntry { name: Text, changes: Map<Text, TwoPlaces> }
 
 data BudgetFile is Json {
@@ -29,6 +30,7 @@ data BudgetFile is Json {
   round_to: Rounding = :cent,
   installments: installments.Count = 1,
   classes: List<ClassEntry>,
+  districts: List<DistrictEntry> = [],
   exemptions: List<ExemptionEntry> = [],
   funds: FundEntries,
   amendments: List<AmendmentEntry> = [],
@@ -67,11 +69,15 @@ spec fn FundEntry.is_kept_by(self, fund: Fund, decimals: Decimals) -> Bool {
   }
 }
 
-fn FundEntry.fund(self, decimals: Decimals) -> Fund {
-  claim @is_kept_by(result, decimals)
+fn FundEntry.fund(self, decimals: Decimals, district_names: Names) -> Fund {
+  claim if succeeds { @is_kept_by(result, decimals) }
 
   ceiling = @ceiling.map(stated => highest_rate_within(stated, decimals))
-  Fund { name: @name, need: @needs.units, ceiling }
+  district = @district.map(name => district_names.position(name)) catch e {
+    fail e.at("fund \"{@name}\"")
+  }
+
+  Fund { name: @name, need: @needs.units, ceiling, district }
 }
 
 // Each amount goes in full to the fund that it's written beside, and there's no other change.
@@ -115,6 +121,8 @@ fn budget_in(file: BudgetFile) -> Budget {
     every amendment in result.amendments { amendment.fits(result.funds) }
   }
 
+  districts: List<Text> = file.districts.map(entry => entry.name)
+  district_names = Names.of("district", districts)
   var budget = Budget {
     town: file.town,
     rules: Rules { per: file.rate_per, decimals: file.rate_decimals, rounding: file.round_to },
@@ -123,8 +131,9 @@ fn budget_in(file: BudgetFile) -> Budget {
       name: entry.name,
       assessed_at: entry.assessed_percent,
     }),
+    districts,
     exemptions: [],
-    funds: file.funds.map(entry => entry.fund(file.rate_decimals)),
+    funds: file.funds.map(entry => entry.fund(file.rate_decimals, district_names)),
   }
 
   fund_names = budget.fund_names()

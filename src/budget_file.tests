@@ -97,3 +97,32 @@ test "an exemption has to list real funds, at least one and each only once" {
   expect refusal("25000", `1, "funds": ["Roads", "roads "]`)
     == `exemption "Homestead": fund "roads " is listed twice`
 }
+
+// The sample with these districts, and with Roads in the one that `paid_by` names.
+fn with_districts(names: [Str], paid_by: Str) -> Budget {
+  entries = names.map(name => "\{\"name\": \"{name}\"}").join(",")
+  text = sample.replace(`"funds"`, "\"districts\": [{entries}], \"funds\"")
+  read_budget(text.replace(`"needs": 0`, "\"needs\": 0, \"district\": \"{paid_by}\""))
+}
+
+test "a fund may name the district that pays it" {
+  budget = with_districts(["Village", "North"], paid_by: " north")
+  expect budget.districts == ["Village", "North"]
+  expect budget.funds[0].district is none and budget.funds[1].district == 1
+}
+
+test "a district's name has to be usable, and a fund's district has to be listed" {
+  expect with_districts(["A", "a "], "A") fails Mistake { message: `district "a " is listed twice` }
+  expect with_districts(["A", " "], "A") fails Mistake { message: "every district needs a name" }
+  expect with_districts(["A;B"], "A;B") fails Mistake {
+    message: `"districts[0].name": can't contain a semicolon`,
+  }
+
+  expect with_districts([], "A") fails Mistake {
+    message: `fund "Roads": the budget has no district named "A"`,
+  }
+
+  expect with_districts(["A"], "") fails Mistake {
+    message: `fund "Roads": the budget has no district named ""`,
+  }
+}

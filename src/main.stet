@@ -17,8 +17,9 @@ type Command =
   | bills(Inputs)         // print every bill and its installments, as CSV
 
 data Inputs {
-  budget: cli.File,   // a JSON file of funds, classes, exemptions and amendments
-  parcels: cli.File,  // a CSV file with the columns parcel, class, value and exemptions
+  budget: cli.File,  // a JSON file of funds, classes, districts, exemptions and amendments
+  // a CSV file with the columns parcel, class, value, exemptions and any districts
+  parcels: cli.File,
   adopt: List<Text>,  // treat this amendment as passed
 }
 
@@ -40,7 +41,7 @@ table Outcome | exit_code: u8 {
   output_lost | 3
 }
 
-// Rates are only ever set on a roll that was assessed by the same budget's classes and exemptions.
+// Rates are only ever set on a roll that was assessed by the same budget.
 claim before Plan.new(budget, roll) {
   roll.is_assessed_by(budget) and every parcel in roll.parcels { parcel.fits(budget) }
 }

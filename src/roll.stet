@@ -7,14 +7,24 @@ import ./mistake { Mistake }
 import ./money { Amount }
 import ./names { Names, key_of, trimmed }
 
-// `class` and `exemptions` are positions in the budget's lists.
-pub data Parcel { id: Text, class: Size, value: Amount, exemptions: List<Size> = [] }
+// `class`, `exemptions` and `districts` are positions in the budget's lists.
+pub data Parcel {
+  id: Text,
+  class: Size,
+  value: Amount,
+  exemptions: List<Size> = [],
+  districts: List<Size> = [],
+}
 
-// Says that the budget has the parcel's class and exemptions, and that no exemption is taken twice.
+// Says that the budget has the parcel's class, exemptions and districts, and that none is there
+// twice. The districts are in order, so parcels that are in the same ones have equal lists.
 pub spec fn Parcel.fits(self, budget: Budget) -> Bool {
-  @class < budget.classes.size and every at in @exemptions {
-    at < budget.exemptions.size and @exemptions.count_of(at) == 1
-  }
+  @class < budget.classes.size
+    and (every at in @exemptions {
+      at < budget.exemptions.size and @exemptions.count_of(at) == 1
+    })
+    and (every at in @districts { at < budget.districts.size and @districts.count_of(at) == 1 })
+    and @districts.is_sorted()
 }
 
 // The parcel's exemptions that count for this fund.
@@ -24,19 +34,22 @@ spec fn Parcel.exact_reliefs(self, fund: Size, budget: Budget) -> [Relief] {
     .map(at => if at < budget.exemptions.size { budget.exemptions[at].relief } else { :amount(0) })
 }
 
-// Says that this taxable value for the fund follows from the parcel's value, class and exemptions.
+// Says that this is the parcel's taxable value for the fund. It's zero outside the fund's district,
+// and otherwise follows from the parcel's value, class and exemptions.
 spec fn Parcel.is_taxed_on(self, taxable: Int, fund: Size, budget: Budget) -> Bool {
-  @class < budget.classes.size
-    and taxable
-      == exact_taxable(@value, budget.classes[@class].assessed_at, @exact_reliefs(fund, budget))
+  if @class >= budget.classes.size or fund >= budget.funds.size { return false }
+  if not budget.funds[fund].is_paid_in(@districts) { return taxable == 0 }
+  taxable == exact_taxable(@value, budget.classes[@class].assessed_at, @exact_reliefs(fund, budget))
 }
 
 fn Parcel.taxable(self, fund: Size, budget: Budget) -> Amount {
   claim @is_taxed_on(result, fund, budget)
 
+  assessed_at = budget.classes[@class].assessed_at
+  if not budget.funds[fund].is_paid_in(@districts) { return 0 }
   counted = @exemptions.filter(at => budget.exemptions[at].counts_for(fund))
   reliefs = counted.map(at => budget.exemptions[at].relief)
-  assessment.taxable_value(@value, budget.classes[@class].assessed_at, reliefs)
+  assessment.taxable_value(@value, assessed_at, reliefs)
 }
 
 // Other modules refer to a parcel by its `place`, which is its position in the roll.
@@ -79,10 +92,17 @@ pub fn Roll.new(take parcels: List<Parcel>, budget: Budget) -> Roll {
 pub fn Roll.taxable(self, place: Size) -> Amount { @bases[0][place] }
 
 // The cells of one row that matter.
-type Row { parcel: Str, class: Str, value: Str, exemptions: Str }
+type Row { parcel: Str, class: Str, value: Str, exemptions: Str, districts: Str }
 
 // Where those cells are, and how many a row has in all.
-type Columns { count: Size, parcel: Size, class: Size, value: Size, exemptions: Size }
+type Columns {
+  count: Size,
+  parcel: Size,
+  class: Size,
+  value: Size,
+  exemptions: Size,
+  districts: Size?,
+}
 
 fn column_named(name: Str, keys: [Text]) -> Size {
   if keys.count(key => key == name) > 1 {
@@ -94,8 +114,8 @@ fn column_named(name: Str, keys: [Text]) -> Size {
 }
 
 // The exemptions column is required even if it's empty, so that a misspelled heading can't drop
-// them.
-fn Columns.new(headings: [Text]) -> Columns {
+// them. So is the districts column, but only if the budget has any.
+fn Columns.new(headings: [Text], budget: Budget) -> Columns {
   keys = headings.map(heading => key_of(heading))
   Columns {
     count: headings.size,
@@ -103,19 +123,28 @@ fn Columns.new(headings: [Text]) -> Columns {
     class: column_named("class", keys),
     value: column_named("value", keys),
     exemptions: column_named("exemptions", keys),
+    districts: if budget.districts.is_empty() { none } else { column_named("districts", keys) },
   }
 }
 
 // Turns rows into parcels, and remembers which it has seen.
-type Assessor { budget: read Budget, classes: Names, exemptions: Names, seen: Names }
+type Assessor {
+  budget: read Budget,
+  classes: Names,
+  exemptions: Names,
+  districts: Names,
+  seen: Names,
+}
   claim @classes.keys == @budget.classes.map(class => key_of(class.name))
   claim @exemptions.keys == @budget.exemptions.map(exemption => key_of(exemption.name))
+  claim @districts.keys == @budget.districts.map(name => key_of(name))
 
 fn Assessor.new(budget: Budget) -> Assessor {
   Assessor {
     budget,
     classes: budget.class_names(),
     exemptions: budget.exemption_names(),
+    districts: budget.district_names(),
     seen: Names.of("parcel", []),
   }
 }
@@ -147,6 +176,14 @@ fn Assessor.assess(edit self, row: Row) -> Parcel {
     }
   }
 
+  // It's in each district that the row names, and in no other.
+  spec places = names_in(row.districts)
+  claim if succeeds {
+    result.districts.size == places.size and every name in places {
+      any position in result.districts { key_of(@budget.districts[position]) == key_of(name) }
+    }
+  }
+
   @seen.add(row.parcel)
   class = @classes.position(row.class)
   value = money.parse_amount(row.value) else fail Mistake {
@@ -154,7 +191,8 @@ fn Assessor.assess(edit self, row: Row) -> Parcel {
   }
 
   exemptions = @exemptions.positions_of(names_in(row.exemptions))
-  Parcel { id: row.parcel, class, value, exemptions }
+  districts = @districts.positions_of(names_in(row.districts)).sorted()
+  Parcel { id: row.parcel, class, value, exemptions, districts }
 }
 
 // Spreadsheets leave blank rows, even above the header. This returns false if only those are left.
@@ -174,7 +212,7 @@ fn read_parcels(text: Str, budget: Budget) -> List<Parcel> {
   var assessor = Assessor.new(budget), parcels = List<Parcel>()
   var reader = csv.reader(text.trim_end(), ',')  // It would refuse a last line that ends in a CR.
   if not next_filled_row(edit reader) { return parcels }
-  columns = Columns.new(reader.row) catch e { fail e.at("line {reader.line}") }
+  columns = Columns.new(reader.row, budget) catch e { fail e.at("line {reader.line}") }
   while next_filled_row(edit reader) {
     cells = reader.row
 
@@ -188,6 +226,7 @@ fn read_parcels(text: Str, budget: Budget) -> List<Parcel> {
       class: cells[columns.class].trim(),
       value: cells[columns.value].trim(),
       exemptions: cells[columns.exemptions],
+      districts: if columns.districts is some(column) { cells[column] } else { "" },
     }
 
     parcels.push(assessor.assess(row) catch e { fail e.at("line {reader.line}") })

@@ -108,6 +108,49 @@ test "a fund whose exemptions leave it nothing to tax is named" {
   ) fails Mistake { message: `no parcel has any taxable value for fund "School"` }
 }
 
+const village_town = Budget {
+  ..town,
+  districts: ["Village", "North"],
+  funds: town.funds + [Fund { name: "Lights", need: 0, ceiling: none, district: 0 }],
+}
+
+fn village_roll(rows: Str, last_columns: Str = ",Districts") -> Roll {
+  read_roll("parcel,class,value,exemptions{last_columns}\n{rows}", village_town)
+}
+
+test "a parcel may be in any districts, and has no taxable value outside a fund's" {
+  roll = village_roll("a,Home,1,,\nb,Home,2,,North\nc,Home,3,Veteran, north ;;\u{200b}VILLAGE;")
+  expect roll.parcels.map(parcel => parcel.districts) == [[], [1], [0, 1]]
+  expect roll.bases[0].value == [1_00, 2_00, 2_70] and roll.bases[1].value == [0, 0, 2_70]
+}
+
+test "an unknown or repeated district is refused, and so is a fund whose district is empty" {
+  expect village_roll("a,Home,1,,Village;South") fails Mistake {
+    message: `line 2: the budget has no district named "South"`,
+  }
+
+  expect village_roll("a,Home,1,,Village;village") fails Mistake {
+    message: `line 2: district "village" is listed twice`,
+  }
+
+  expect village_roll("a,Home,1,,North\nb,Home,0,,Village") fails Mistake {
+    message: `no parcel has any taxable value for fund "Lights"`,
+  }
+}
+
+test "there has to be one districts column if the budget has districts, and otherwise it's ignored" {
+  expect village_roll("a,Home,1,,Village", last_columns: ",district") fails Mistake {
+    message: `line 1: there's no column named "districts"`,
+  }
+
+  expect village_roll("a,Home,1,,Village,", last_columns: ",districts,Districts") fails Mistake {
+    message: `line 1: column "districts" is listed twice`,
+  }
+
+  expect refusal("a,Home,1,,A;a,B", "parcel,class,value,exemptions,districts,Districts")
+    == "accepted"
+}
+
 table Filler | text: Str {
   nothing    | ""
   space      | " "
