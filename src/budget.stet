@@ -50,6 +50,11 @@ pub data Budget {
   adopted: List<Text> = [],          // The names of the amendments that `funds` includes.
 }
 
+// Says that it lists no district and limits no exemption, so a parcel has just one taxable value.
+pub fn Budget.is_uniform(self) -> Bool {
+  @districts.is_empty() and @exemptions.all(exemption => exemption.funds is none)
+}
+
 // Each of these fails if a name is blank or repeated.
 pub fn Budget.class_names(self) -> Names { Names.of("class", @classes.map(class => class.name)) }
 

@@ -88,7 +88,7 @@ pub fn Roll.new(take parcels: List<Parcel>, budget: Budget) -> Roll {
   Roll { parcels, bases }
 }
 
-// A parcel's one taxable value, which is the same for every fund.
+// A parcel's one taxable value, if the budget is uniform.
 pub fn Roll.taxable(self, place: Size) -> Amount { @bases[0][place] }
 
 // The cells of one row that matter.
