@@ -32,6 +32,7 @@
 - Parcels in exactly the same districts make up an area. It's named after them in the budget's
   order, as in "Village + North Fire", or "Town only". Areas with fewer districts come first, and
   then they go by the budget's order. An area's rate is the sum of the rates of the funds it pays.
+  Its count of parcels is written with commas, as in 1,200.
 - A class has a typical parcel in each area where it has any, and fully exempt parcels count. They're
   ranked by bill at the run's rates, then by taxable values summed over the funds, then by place in
   the roll. The typical one is the middle one, or the first of two.

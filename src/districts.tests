@@ -63,6 +63,140 @@ const mill_brook_parcels = """
   C,Residential,300000,,
   """
 
+test "the report gives who pays each fund, and each area's rate and typical bills" with scenarios {
+  stdout = """
+    Birch Falls
+    7 parcels worth $1,618,600.00.
+    Rates are per $1,000 of taxable value, and charges are rounded to the cent.
+
+    Fund          Paid by           Taxable   Rate       Needs      Raises  Surplus
+    General       Town        $1,220,400.00   4.92   $6,000.00   $6,004.38    $4.38
+    School        Town        $1,150,400.00  12.17  $14,000.00  $14,000.37    $0.37
+    Streetlights  Village       $451,800.00   1.00     $450.00     $451.80    $1.80
+    North engine  North Fire    $791,800.00   1.14     $900.00     $902.65    $2.65
+    South engine  South Fire    $431,300.00   1.16     $500.00     $500.31    $0.31
+    Total                                           $21,850.00  $21,859.51    $9.51
+
+    Area                  Parcels   Rate
+    Town only                   1  17.09
+    North Fire                  1  18.23
+    South Fire                  2  18.25
+    Village + North Fire        3  19.23
+
+    Typical property  Area                  Parcel            Value       Bill
+    Farm              Town only             7 Far Ln    $120,500.00  $1,235.61
+    Residential       North Fire            6 Pond Rd   $310,000.00  $4,677.70
+    Residential       South Fire            5 Ridge Rd  $156,300.00  $2,396.23
+    Farm              South Fire            4 Ridge Rd  $500,000.00  $5,253.60
+    Residential       Village + North Fire  1 Main St   $200,000.00  $3,187.65
+
+    == Amendment: New hose ==
+    Fund             Needs  New rate  Change      Raises  Surplus
+    North engine  +$250.00      1.46   +0.32   $1,156.03    $6.03
+    Total         +$250.00                    $22,112.89   $12.89
+
+    Area                  New rate  Change
+    Town only                17.09    0.00
+    North Fire               18.55   +0.32
+    South Fire               18.25    0.00
+    Village + North Fire     19.55   +0.32
+
+    Typical property  Area                   New bill   Change
+    Farm              Town only             $1,235.61    $0.00
+    Residential       North Fire            $4,776.90  +$99.20
+    Residential       South Fire            $2,396.23    $0.00
+    Farm              South Fire            $5,253.60    $0.00
+    Residential       Village + North Fire  $3,243.65  +$56.00
+
+    """
+  expect_run("rates", birch_falls, birch_falls_parcels, CommandResult { stdout })
+}
+
+// B would be the typical parcel at the amended rates.
+test "an amendment shows the same typical parcels, even if the median would move" with scenarios {
+  budget = """
+    \{
+      "town": "Elm Corner", "rate_decimals": 2, "classes": [\{"name": "Residential"}],
+      "exemptions": [\{"name": "Senior", "percent": 50, "funds": ["School"]}],
+      "funds": [\{"name": "General", "needs": 1000}, \{"name": "School", "needs": 4000}],
+      "amendments": [\{"name": "New town hall", "changes": \{"General": 9000}}]
+    }
+    """
+  parcels = """
+    parcel,class,value,exemptions
+    A,Residential,200000,Senior
+    B,Residential,160000,
+    C,Residential,140000,
+    """
+  stdout = """
+    Elm Corner
+    3 parcels worth $500,000.00.
+    Rates are per $1,000 of taxable value, and charges are rounded to the cent.
+
+    Fund     Paid by      Taxable   Rate      Needs     Raises  Surplus
+    General  Town     $500,000.00   2.00  $1,000.00  $1,000.00    $0.00
+    School   Town     $400,000.00  10.00  $4,000.00  $4,000.00    $0.00
+    Total                                 $5,000.00  $5,000.00    $0.00
+
+    Area       Parcels   Rate
+    Town only        3  12.00
+
+    Typical property  Area       Parcel        Value       Bill
+    Residential       Town only  C       $140,000.00  $1,680.00
+
+    == Amendment: New town hall ==
+    Fund          Needs  New rate  Change      Raises  Surplus
+    General  +$9,000.00     20.00  +18.00  $10,000.00    $0.00
+    Total    +$9,000.00                    $14,000.00    $0.00
+
+    Area       New rate  Change
+    Town only     30.00  +18.00
+
+    Typical property  Area        New bill      Change
+    Residential       Town only  $4,200.00  +$2,520.00
+
+    """
+  expect_run("rates", budget, parcels, CommandResult { stdout })
+}
+
+test "a district's fund can be held back by its ceiling, and cut from the floor" with scenarios {
+  stdout = """
+    Mill Brook
+    3 parcels worth $600,350.00.
+    Rates are per $100 of taxable value, and charges are rounded to the dollar.
+
+    Fund         Paid by      Taxable   Rate      Needs     Raises  Surplus
+    General      Town     $600,350.00  0.500  $3,000.00  $3,002.00    $2.00
+    Water mains  Water    $300,350.00  0.200    $700.00    $601.00  -$99.00
+    Total                                     $3,700.00  $3,603.00  -$97.00
+    Water mains is $99.00 short: it needs a rate of 0.233, and its ceiling allows 0.200.
+
+    Area       Parcels   Rate
+    Town only        1  0.500
+    Water            2  0.700
+
+    Typical property  Area       Parcel        Value       Bill
+    Residential       Town only  C       $300,000.00  $1,500.00
+    Residential       Water      A       $100,250.00    $702.00
+
+    == Amendment: Water mains -$200.00 ==
+    Fund            Needs  New rate  Change     Raises  Surplus
+    Water mains  -$200.00     0.167  -0.033    $501.00    $1.00
+    Total        -$200.00                    $3,503.00    $3.00
+
+    Area       New rate  Change
+    Town only     0.500   0.000
+    Water         0.667  -0.033
+
+    Typical property  Area        New bill   Change
+    Residential       Town only  $1,500.00    $0.00
+    Residential       Water        $668.00  -$34.00
+
+    """
+  expected = CommandResult { exit_code: 1, stdout }
+  expect_run("rates --add 'Water mains=-200'", mill_brook, mill_brook_parcels, expected)
+}
+
 test "the bills give each parcel's area, and its taxable value for each fund" with scenarios {
   stdout = """
     Parcel,Class,Area,Value,General taxable,General tax,School taxable,School tax,Streetlights taxable,Streetlights tax,North engine taxable,North engine tax,South engine taxable,South engine tax,Bill,Installment 1,Installment 2
@@ -101,6 +235,15 @@ test "no name runs as a formula in a row whose area has several districts" with 
   in_town(birch_falls.replace(name, "=A1"), parcels, () => {
     rows = csv.rows(run_command("bills budget parcels").stdout, ',')
     expect rows[1][column].starts_with("'=A1")
+  })
+}
+
+test "a district's name can't send control codes to the terminal" with scenarios {
+  parcels = birch_falls_parcels.replace("North Fire", "N\u{1b}[2J").replace("north fire", "")
+  budget = birch_falls.replace("north fire", "North Fire").replace("North Fire", `N\u001b[2J`)
+  in_town(budget, parcels, () => {
+    run = run_command("{each("rates", "bills")} budget parcels")
+    expect run.exit_code == 0 and not run.stdout.contains("\u{1b}")
   })
 }
 

@@ -137,35 +137,63 @@ pub proof fn less_taxable_never_pays_more(a: Plan, less: Int, b: Plan, more: Int
   }
 }
 
-proof fn rounding_errors_add_up(rules: Rules, funds: [FundLevy], place: Int, taxable: Int) {
-  require every line in funds { line.taxable_at(place) == taxable }
+pub spec fn rate_paid_in(districts: [Size], funds: [FundLevy]) -> Int {
+  funds.sum(line => if line.fund.is_paid_in(districts) { line.levy.rate } else { 0 })
+}
+
+// Says that every fund that's paid in these districts taxes the parcel on this one value, and that
+// no other fund taxes it.
+spec fn is_taxed_evenly(place: Int, taxable: Int, districts: [Size], funds: [FundLevy]) -> Bool {
+  every line in funds {
+    line.taxable_at(place) == if line.fund.is_paid_in(districts) { taxable } else { 0 }
+  }
+}
+
+proof fn rounding_errors_add_up(
+  rules: Rules,
+  funds: [FundLevy],
+  districts: [Size],
+  place: Int,
+  taxable: Int,
+) {
+  require is_taxed_evenly(place, taxable, districts, funds)
 
   spec bill = funds.sum(line => line.charge_at(rules, place))
-  spec rate = funds.sum(line => line.levy.rate)
+  spec rate = rate_paid_in(districts, funds)
   spec leeway = funds.size * rules.rounding.cents * rules.full_rate()
   claim -leeway <= 2 * (bill * rules.full_rate() - taxable * rate) <= leeway
 
   if funds.size > 0 {
-    rounding_errors_add_up(rules, funds[..funds.size - 1], place, taxable)
+    rounding_errors_add_up(rules, funds[..funds.size - 1], districts, place, taxable)
   }
 }
 
-pub fn Plan.rate(self) -> i128 {
-  claim result == @funds.sum(line => line.levy.rate)
+// The rate in the area that has just these districts.
+pub fn Plan.rate_in(self, districts: [Size]) -> i128 {
+  claim result == rate_paid_in(districts, @funds)
 
-  @funds.sum(line => line.levy.rate)
+  @funds.sum(line => if line.fund.is_paid_in(districts) { line.levy.rate } else { 0 })
 }
 
-// Whatever its size, a bill on one taxable value is the town's rate on that value, but for half a
+// Whatever its size, a bill on one taxable value is its area's rate on that value, but for half a
 // cent or dollar on each of its lines.
-pub proof fn a_bill_follows_the_town_rate(plan: Plan, place: Int, taxable: Int) {
-  require every line in plan.funds { line.taxable_at(place) == taxable }
+pub proof fn a_bill_follows_its_rate(plan: Plan, districts: [Size], place: Int, taxable: Int) {
+  require is_taxed_evenly(place, taxable, districts, plan.funds)
 
   spec full_rate = plan.rules.full_rate()
+  spec error = plan.exact_bill(place) * full_rate - taxable * rate_paid_in(districts, plan.funds)
   spec leeway = plan.funds.size * plan.rules.rounding.cents * full_rate
-  claim -leeway <= 2 * (plan.exact_bill(place) * full_rate - taxable * plan.rate()) <= leeway
+  claim -leeway <= 2 * error <= leeway
 
-  rounding_errors_add_up(plan.rules, plan.funds, place, taxable)
+  rounding_errors_add_up(plan.rules, plan.funds, districts, place, taxable)
+}
+
+// The sum of all the rates, which perhaps nobody pays if there are districts.
+pub fn Plan.rate(self) -> i128 {
+  claim result == @funds.sum(line => line.levy.rate)
+  claim if @funds.all(line => line.fund.district is none) { result == rate_paid_in([], @funds) }
+
+  @funds.sum(line => line.levy.rate)
 }
 
 pub fn Plan.need(self) -> Cents {

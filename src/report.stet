@@ -1,12 +1,31 @@
 // The report for the hearing.
 import printf
 import unicode { Align }
+import ./areas { Area, area_name, areas_of }
+import ./billing { Rules }
 import ./budget { Budget, Change }
 import ./levy { exact_revenue }
 import ./money { Cents, dollar_change, dollars }
 import ./plan { Plan }
-import ./roll { Roll }
+import ./roll { Parcel, Roll }
 import ./typical
+
+// What the report is about. `examples` are the places of the typical parcels, by area and then by
+// class. They're chosen at `plan`'s rates, and every amendment shows the same ones.
+type Hearing {
+  budget: read Budget,
+  roll: read Roll,
+  plan: read Plan,
+  areas: List<Area>,
+  examples: List<Size>,
+}
+
+fn Hearing.new(budget: Budget, roll: Roll, plan: Plan) -> Hearing {
+  areas = areas_of(roll.parcels)
+  examples =
+    areas.flat_map(area => typical.typical_parcels(area.places, roll, plan, budget.classes.size))
+  Hearing { budget, roll, plan, areas, examples }
+}
 
 // The first `labels` columns are aligned left, and the figures after them right.
 fn table_of(rows: [List<Text>], labels: Int) -> Text {
@@ -21,11 +40,16 @@ fn line_of(text: Str) -> Text { "{printf.replace_control_chars(text)}\n" }
 fn heading(budget: Budget, roll: Roll) -> Text {
   parcels = roll.parcels.size.with_noun("parcel", "parcels")
   value = dollars(roll.parcels.sum(parcel => i128(parcel.value)))
-  taxable = dollars(roll.bases[0].sum(each => i128(each)))
+  taxable = if budget.is_uniform() {
+    ", of which {dollars(roll.taxable_total(0))} is taxable"
+  } else {
+    ""
+  }
+
   rules = budget.rules
   per = "${rules.per.with_commas()} of taxable value"
   var text = line_of(budget.town)
-  text += "{parcels} worth {value}, of which {taxable} is taxable.\n"
+  text += "{parcels} worth {value}{taxable}.\n"
   text += "Rates are per {per}, and charges are rounded to the {rules.rounding.name}.\n"
   for name in budget.adopted { text += line_of("Adopted: {name}") }
   text
@@ -71,19 +95,27 @@ fn figures_of(plan: Plan) -> List<Figures> {
   rows
 }
 
-fn rate_table(plan: Plan) -> Text {
-  var rows: List<List<Text>> = [["Fund", "Rate", "Needs", "Raises", "Surplus"]]
-  for row in figures_of(plan) {
-    rows.push([
-      row.name,
-      plan.rules.rate_text(row.rate),
-      dollars(row.need),
-      dollars(row.revenue),
-      dollars(row.revenue - row.need),
-    ])
+fn Hearing.rate_table(self) -> Text {
+  is_uniform = @budget.is_uniform()
+  var header: List<Text> = ["Fund"]
+  if not is_uniform { header += ["Paid by", "Taxable"] }
+  var rows: List<List<Text>> = [header + ["Rate", "Needs", "Raises", "Surplus"]]
+  for at, row in figures_of(@plan) {
+    var cells: List<Text> = [row.name]
+    rate = @plan.rules.rate_text(row.rate)
+    if is_uniform {
+      cells.push(rate)
+    } else if @budget.funds.get(at) is some(fund) {
+      paid_by = if fund.district is some(district) { @budget.districts[district] } else { "Town" }
+      cells += [paid_by, dollars(@roll.taxable_total(at)), rate]
+    } else {
+      cells += ["", "", ""]  // Perhaps nobody pays the sum of all the rates.
+    }
+
+    rows.push(cells + [dollars(row.need), dollars(row.revenue), dollars(row.revenue - row.need)])
   }
 
-  table_of(rows, labels: 1)
+  table_of(rows, labels: if is_uniform { 1 } else { 2 })
 }
 
 // A sentence for each fund that its ceiling holds back.
@@ -100,84 +132,111 @@ pub fn shortfalls(plan: Plan) -> Text {
   text
 }
 
-fn typical_table(budget: Budget, roll: Roll, plan: Plan, examples: [Size]) -> Text {
-  var rows: List<List<Text>> = [["Typical property", "Parcel", "Value", "Taxable", "Bill"]]
-  for place in examples {
-    parcel = roll.parcels[place]
-    rows.push([
-      budget.classes[parcel.class].name,
-      parcel.id,
-      dollars(parcel.value),
-      dollars(roll.taxable(place)),
-      dollars(plan.bill(place).total),
-    ])
+fn Hearing.area_table(self) -> Text {
+  var rows: List<List<Text>> = [["Area", "Parcels", "Rate"]]
+  for area in @areas {
+    rate = @plan.rules.rate_text(@plan.rate_in(area.districts))
+    rows.push([area_name(area.districts, @budget), area.places.size.with_commas(), rate])
   }
 
-  table_of(rows, labels: 2)
+  table_of(rows, labels: 1)
+}
+
+// The headings of the cells that `labels_of` gives.
+fn Hearing.label_headings(self) -> List<Text> {
+  if @budget.is_uniform() { ["Typical property"] } else { ["Typical property", "Area"] }
+}
+
+fn Hearing.labels_of(self, parcel: Parcel) -> List<Text> {
+  class = @budget.classes[parcel.class].name
+  if @budget.is_uniform() { [class] } else { [class, area_name(parcel.districts, @budget)] }
+}
+
+fn Hearing.typical_table(self) -> Text {
+  var header = @label_headings() + ["Parcel", "Value"]
+  if @budget.is_uniform() { header.push("Taxable") }
+  var rows: List<List<Text>> = [header + ["Bill"]]
+  for place in @examples {
+    parcel = @roll.parcels[place]
+    var cells = @labels_of(parcel) + [parcel.id, dollars(parcel.value)]
+    if @budget.is_uniform() { cells.push(dollars(@roll.taxable(place))) }
+    rows.push(cells + [dollars(@plan.bill(place).total)])
+  }
+
+  table_of(rows, labels: @label_headings().size + 1)
+}
+
+// The cells under "New rate" and "Change".
+fn rate_change(rules: Rules, before: i128, after: i128) -> List<Text> {
+  [rules.rate_text(after), money.signed(after - before, rules.rate_text(after - before))]
 }
 
 // Leaves out the funds that the amendment doesn't change.
-fn rate_changes(plan: Plan, amended: Plan) -> Text {
+fn Hearing.rate_changes(self, amended: Plan) -> Text {
   var rows: List<List<Text>> = [["Fund", "Needs", "New rate", "Change", "Raises", "Surplus"]]
-  before = figures_of(plan)
+  before = figures_of(@plan)
   for at, row in figures_of(amended) {
-    is_total = at == plan.funds.size
+    is_total = at == @plan.funds.size
     if row.need == before[at].need and not is_total { continue }
-    rise = row.rate - before[at].rate
-    rows.push([
-      row.name,
-      dollar_change(row.need - before[at].need),
-      plan.rules.rate_text(row.rate),
-      money.signed(rise, plan.rules.rate_text(rise)),
-      dollars(row.revenue),
-      dollars(row.revenue - row.need),
-    ])
+    var cells: List<Text> = [row.name, dollar_change(row.need - before[at].need)]
+    if is_total and not @budget.is_uniform() {
+      cells += ["", ""]
+    } else {
+      cells += rate_change(@plan.rules, before[at].rate, row.rate)
+    }
+
+    rows.push(cells + [dollars(row.revenue), dollars(row.revenue - row.need)])
   }
 
   table_of(rows, labels: 1)
 }
 
-fn bill_changes(budget: Budget, roll: Roll, plan: Plan, amended: Plan, examples: [Size]) -> Text {
-  var rows: List<List<Text>> = [["Typical property", "New bill", "Change"]]
-  for place in examples {
-    parcel = roll.parcels[place]
-    before = plan.bill(place).total
+fn Hearing.area_changes(self, amended: Plan) -> Text {
+  var rows: List<List<Text>> = [["Area", "New rate", "Change"]]
+  for area in @areas {
+    rates = rate_change(@plan.rules, @plan.rate_in(area.districts), amended.rate_in(area.districts))
+    rows.push([area_name(area.districts, @budget)] + rates)
+  }
+
+  table_of(rows, labels: 1)
+}
+
+fn Hearing.bill_changes(self, amended: Plan) -> Text {
+  var rows: List<List<Text>> = [@label_headings() + ["New bill", "Change"]]
+  for place in @examples {
+    before = @plan.bill(place).total
     after = amended.bill(place).total
-    rows.push([budget.classes[parcel.class].name, dollars(after), dollar_change(after - before)])
+    rows.push(@labels_of(@roll.parcels[place]) + [dollars(after), dollar_change(after - before)])
   }
 
-  table_of(rows, labels: 1)
+  table_of(rows, labels: @label_headings().size)
 }
 
-fn effects(budget: Budget, roll: Roll, plan: Plan, changes: [Change], examples: [Size]) -> Text {
+fn Hearing.effects(self, changes: [Change]) -> Text {
   // Cuts that are possible one at a time may not be together.
-  amended = plan.amended(changes) catch e { return line_of("That isn't possible: {e.message}.") }
+  amended = @plan.amended(changes) catch e { return line_of("That isn't possible: {e.message}.") }
 
-  rates = rate_changes(plan, amended) + shortfalls(amended)
-  "{rates}\n{bill_changes(budget, roll, plan, amended, examples)}"
+  var tables: List<Text> = [@rate_changes(amended) + shortfalls(amended)]
+  if not @budget.is_uniform() { tables.push(@area_changes(amended)) }
+  tables.push(@bill_changes(amended))
+  tables.join("\n")
 }
 
 pub fn hearing_report(budget: Budget, roll: Roll, plan: Plan) -> Text {
   proved require plan.is_for(budget, roll)
 
-  examples = typical.typical_parcels(roll, plan, budget.classes.size)
-  var sections: List<Text> = [
-    heading(budget, roll),
-    rate_table(plan) + shortfalls(plan),
-    typical_table(budget, roll, plan, examples),
-  ]
+  hearing = Hearing.new(budget, roll, plan)
+  var sections: List<Text> = [heading(budget, roll), hearing.rate_table() + shortfalls(plan)]
+  if not budget.is_uniform() { sections.push(hearing.area_table()) }
+  sections.push(hearing.typical_table())
   for amendment in budget.amendments {
-    sections.push(
-      line_of("== Amendment: {amendment.name} ==")
-        + effects(budget, roll, plan, amendment.changes, examples)
-    )
+    sections.push(line_of("== Amendment: {amendment.name} ==") + hearing.effects(amendment.changes))
   }
 
   // Each rate is rounded up to a printable one, so the separate effects needn't add up to this.
   if budget.amendments.size > 1 {
-    changes = budget.proposed_changes()
     sections.push(
-      "== All the amendments together ==\n" + effects(budget, roll, plan, changes, examples)
+      "== All the amendments together ==\n" + hearing.effects(budget.proposed_changes())
     )
   }
 

@@ -4,7 +4,7 @@ import ./assessment { Relief, exact_taxable }
 import ./budget { Budget }
 import ./levy { Base }
 import ./mistake { Mistake }
-import ./money { Amount }
+import ./money { Amount, Cents }
 import ./names { Names, key_of, trimmed }
 
 // `class`, `exemptions` and `districts` are positions in the budget's lists.
@@ -90,6 +90,8 @@ pub fn Roll.new(take parcels: List<Parcel>, budget: Budget) -> Roll {
 
 // A parcel's one taxable value, if the budget is uniform.
 pub fn Roll.taxable(self, place: Size) -> Amount { @bases[0][place] }
+
+pub fn Roll.taxable_total(self, fund: Size) -> Cents { @bases[fund].sum(taxable => i128(taxable)) }
 
 // The cells of one row that matter.
 type Row { parcel: Str, class: Str, value: Str, exemptions: Str, districts: Str }

@@ -41,20 +41,19 @@ fn median(places: [Size], plan: Plan) -> Size? {
   ranks[(places.size - 1) / 2].2
 }
 
-// The place of one parcel for each class that has any, in the budget's order.
-pub fn typical_parcels(roll: Roll, plan: Plan, class_count: Size) -> List<Size> {
+// Of the parcels at these places, it's one for each class that has any, in the budget's order.
+pub fn typical_parcels(places: [Size], roll: Roll, plan: Plan, class_count: Size) -> List<Size> {
   spec classes = roll.parcels.map(parcel => parcel.class)
-  spec places = List.filled_by(classes.size, place => Size(place))
   claim every typical in result {
     is_median(typical, places.filter(place => classes[place] == classes[typical]), plan)
   }
 
-  claim every class in classes { result.any(typical => classes[typical] == class) }
+  claim every place in places { result.any(typical => classes[typical] == classes[place]) }
   claim every j in 0..result.size {
     every i in 0..j { classes[result[i]] < classes[result[j]] }
   }
 
   var by_class = List.filled(class_count, List<Size>())
-  for place, parcel in roll.parcels { by_class[parcel.class].push(place) }
+  for place in places { by_class[roll.parcels[place].class].push(place) }
   by_class.filter_map(members => median(members, plan))
 }

@@ -19,7 +19,9 @@ fn parcel_of(class: Size, value: money.Amount) -> Parcel {
 
 fn typical_among(parcels: [Parcel], budget: Budget = town) -> List<Parcel> {
   roll = Roll.new(parcels, budget)
-  typical_parcels(roll, Plan.new(budget, roll), budget.classes.size).map(place => parcels[place])
+  places = List.filled_by(parcels.size, place => Size(place))
+  typical = typical_parcels(places, roll, Plan.new(budget, roll), budget.classes.size)
+  typical.map(place => parcels[place])
 }
 
 test "each class that has parcels gets its median, whatever the roll's order" {
