@@ -1,7 +1,8 @@
 // These tests run the real main on a simulated machine, for a town that's small enough to check by
 // hand. Its taxable values are $80,000, $130,000, $0 and $40,500.
+import random
 import server/scenarios { CommandResult, run_command, start_command, write_file }
-import ./model { Account, Lot, Motion, Question, Questions, Town }
+import ./model { Account, Lot, Motion, Question, Questions, Scope, Split, Town }
 
 const budget_json = """
   \{
@@ -263,14 +264,55 @@ fn expect_as_modeled(town: Town, questions: [Question]) {
 
 test "both commands match a model that tries every rate" (town: Town, questions: Questions)
     with scenarios {
+  expect_as_modeled(Town { ..town, split: Split {} }, questions)
+}
+
+test "they match it with districts and limited exemptions" (town: Town, questions: Questions)
+    with scenarios {
   expect_as_modeled(town, questions)
+}
+
+// Generated towns seldom have several parcels in each of many areas.
+test "they match it in a town with every area" (seed: u32, split: Split) with scenarios {
+  var rng = random.new(seed)
+  lots = List.filled_by(40, _ => Lot {
+    value: rng.below(8) * 20_00,  // With so few values, there are ties.
+    is_farm: rng.below(4) == 0,
+    has_homestead: rng.below(2) == 0,
+    is_veteran: rng.below(2) == 0,
+    is_in: [rng.below(2) == 0, rng.below(2) == 0, rng.below(2) == 0],
+  })
+
+  town = Town {
+    is_per_100: false,
+    decimals: 0,
+    rounds_to_dollar: rng.below(2) == 0,
+    installments: 2,
+    lots,
+    accounts: [
+      Account { need: 20_00, ceiling: none },
+      Account { need: 3_00, ceiling: none },
+      Account { need: 11_00, ceiling: 10_00 },
+    ],
+    motions: [Motion { needs: [1_00, 20_00, none], has_passed: rng.below(2) == 0 }],
+    split: Split { ..split, district_count: 3 },
+  }
+
+  expect_as_modeled(town, [])
 }
 
 // Generated towns seldom have all of this at once. F1 is held back under A0, the cuts to F0 in
 // A1 and A2 can't both be made without A0, and the last questions are possible after A0 alone.
 test "they match it for every outcome of a busy hearing" with scenarios {
   home = Lot { value: 210_37, is_farm: false, has_homestead: true, is_veteran: false }
-  farm = Lot { value: 299_99, is_farm: true, has_homestead: false, is_veteran: true }
+  farm = Lot {
+    value: 299_99,
+    is_farm: true,
+    has_homestead: false,
+    is_veteran: true,
+    is_in: [true, false, true],
+  }
+
   town = Town {
     is_per_100: false,
     decimals: 1,
@@ -287,6 +329,14 @@ test "they match it for every outcome of a busy hearing" with scenarios {
       Motion { needs: [2_00, none, 3_50], has_passed: each(false, true) },
       Motion { needs: [1_00, 5_01, 0], has_passed: each(false, true) },
     ],
+    split: each(
+      Split {},
+      Split {
+        district_count: 3,
+        paid_by: [3, 0, 1],
+        veteran: Scope { has_fund: [false, true, true] },
+      },
+    ),
   }
 
   questions = each<List<Question>>(
