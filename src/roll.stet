@@ -77,6 +77,17 @@ fn base_for(fund: Size, parcels: [Parcel], budget: Budget) -> Base {
   }
 }
 
+// The first fund that has the same district and exemptions as this one, which may be itself.
+fn first_taxed_alike(fund: Size, budget: Budget) -> Size {
+  for other in 0..fund {
+    is_alike = budget.funds[other].district == budget.funds[fund].district
+      and budget.exemptions.all(each => each.counts_for(other) == each.counts_for(fund))
+    if is_alike { return other }
+  }
+
+  fund
+}
+
 // Fails if some fund has nothing to tax.
 pub fn Roll.new(take parcels: List<Parcel>, budget: Budget) -> Roll {
   claim if succeeds {
@@ -84,7 +95,12 @@ pub fn Roll.new(take parcels: List<Parcel>, budget: Budget) -> Roll {
   }
 
   var bases = List<Frozen<Base>>()
-  for fund in 0..budget.funds.size { bases.push(Frozen.of(base_for(fund, parcels, budget))) }
+  for fund in 0..budget.funds.size {
+    // Most funds tax the same values, and sharing those saves time and memory on a large roll.
+    first = first_taxed_alike(fund, budget)
+    bases.push(if first < fund { bases[first] } else { Frozen.of(base_for(fund, parcels, budget)) })
+  }
+
   Roll { parcels, bases }
 }
 
