@@ -1,13 +1,16 @@
 #!/usr/bin/env python3
 # Runs the built program, $PROGRAM, on a roll far larger than a small town's, and on the largest
 # amounts. It checks the spec's three promises from what's printed, in exact arithmetic, and that
-# adopting the amendments brings what was shown for them.
+# adopting the amendments brings what was shown for them. Then it does so for a large town with
+# districts and limited exemptions.
 import csv
 import json
 import os
 import random
+import re
 import subprocess
 import sys
+from collections import Counter
 
 PARCELS = int(sys.argv[1]) if len(sys.argv) > 1 else 100_000
 TRILLION = 10**12
@@ -81,9 +84,79 @@ def check(values, needs, decimals, round_to, changes):
     check_adoption(tables, len(changes))
 
 
+def check_districts(values):
+    """Fund Fn is paid by district Dn, but for the last, which is the whole town's."""
+    districts = [f"D{at}" for at in range(6)]
+    funds = [{"name": f"F{at}", "needs": 50 * len(values) + at} for at in range(7)]
+    for fund, district in zip(funds, districts):
+        fund["district"] = district
+    senior_funds = ["F1", "F6"]
+    budget = {
+        "town": "Large",
+        "rate_decimals": 4,
+        "classes": [{"name": "Home"}],
+        "districts": [{"name": name} for name in districts],
+        "exemptions": [{"name": "Senior", "amount": 50_000, "funds": senior_funds}],
+        "funds": funds,
+        "amendments": [{"name": "Hose", "changes": {"F0": 85_000}}],
+    }
+    with open("budget.json", "w") as file:
+        json.dump(budget, file)
+
+    seniors = [random.random() < 0.2 for _ in values]
+    areas = [[name for name in districts if random.random() < 0.3] for _ in values]
+
+    def write_roll(seniors):
+        with open("parcels.csv", "w") as file:
+            file.write("parcel,class,value,exemptions,districts\n")
+            for at, (value, is_senior, area) in enumerate(zip(values, seniors, areas)):
+                file.write(f"P{at},Home,{value},{'Senior' * is_senior},{';'.join(area[::-1])}\n")
+
+    def bills(*options):
+        return list(csv.DictReader(run("bills", *options).splitlines()))
+
+    def raised(taxables, rate):
+        return [(2 * taxable * rate + 10**7) // (2 * 10**7) for taxable in taxables]
+
+    write_roll(seniors)
+    sections = run("rates").split("\n\n")
+    report, area_rows = ([re.split("  +", row) for row in s.splitlines()[1:]] for s in sections[1:3])
+    billed = bills()
+    assert len(billed) == len(values) and len(report) == len(funds) + 1
+    assert units(report[-1][2]) == sum(units(bill["Bill"]) for bill in billed)
+    names = [" + ".join(area) or "Town only" for area in areas]
+    assert names == [bill["Area"] for bill in billed]
+    assert {name: units(count) for name, count, _ in area_rows} == Counter(names)
+
+    for fund, (name, _, total, rate, _, revenue, _) in zip(funds, report):
+        relief = 50_000 if name in senior_funds else 0
+        taxables = [
+            100 * max(value - relief * is_senior, 0)
+            if "district" not in fund or fund["district"] in area
+            else 0
+            for value, is_senior, area in zip(values, seniors, areas)
+        ]
+        charges = raised(taxables, units(rate))
+        assert taxables == [units(bill[f"{name} taxable"]) for bill in billed], name
+        assert charges == [units(bill[f"{name} tax"]) for bill in billed], name
+        assert units(total) == sum(taxables) and units(revenue) == sum(charges), name
+        assert sum(raised(taxables, units(rate) - 1)) < fund["needs"] * 100 <= sum(charges), name
+
+    # The amendment is to D0's fund, and changes no bill outside D0.
+    for area, before, after in zip(areas, billed, bills("--adopt", "Hose")):
+        assert "D0" in area or before == after
+
+    # Without the exemption, the funds that it doesn't count for charge what they did.
+    write_roll([False] * len(values))
+    columns = [f"{fund['name']} tax" for fund in funds if fund["name"] not in senior_funds]
+    for before, after in zip(billed, bills()):
+        assert all(before[column] == after[column] for column in columns)
+
+
 random.seed(1)
 homes = [random.randrange(20_000, 900_000) for _ in range(PARCELS)]
 check(homes, [PARCELS * each + 1 for each in (4000, 900, 350, 60, 5)], 4, "cent", [85_000] * 10)
+check_districts(homes)
 
 for round_to in ("cent", "dollar"):
     check(["0.01"], [TRILLION, TRILLION], 6, round_to, [-TRILLION, -1])
