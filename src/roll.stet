@@ -79,6 +79,10 @@ fn base_for(fund: Size, parcels: [Parcel], budget: Budget) -> Base {
 
 // The first fund that has the same district and exemptions as this one, which may be itself.
 fn first_taxed_alike(fund: Size, budget: Budget) -> Size {
+  require fund < budget.funds.size
+  claim result <= fund and budget.funds[result].district == budget.funds[fund].district
+  claim every each in budget.exemptions { each.counts_for(result) == each.counts_for(fund) }
+
   for other in 0..fund {
     is_alike = budget.funds[other].district == budget.funds[fund].district
       and budget.exemptions.all(each => each.counts_for(other) == each.counts_for(fund))
@@ -96,8 +100,17 @@ pub fn Roll.new(take parcels: List<Parcel>, budget: Budget) -> Roll {
 
   var bases = List<Frozen<Base>>()
   for fund in 0..budget.funds.size {
+    invariant bases.size == fund and every done, base in bases {
+      base.size == parcels.size
+        and every place, parcel in parcels { parcel.is_taxed_on(base[place], done, budget) }
+    }
+
     // Most funds tax the same values, and sharing those saves time and memory on a large roll.
     first = first_taxed_alike(fund, budget)
+    prove every parcel in parcels {
+      parcel.exact_reliefs(first, budget) == parcel.exact_reliefs(fund, budget)
+    }
+
     bases.push(if first < fund { bases[first] } else { Frozen.of(base_for(fund, parcels, budget)) })
   }
 
@@ -177,10 +190,37 @@ fn names_in(cell: Str) -> List<Str> {
   names
 }
 
+// Says that these are the districts with these names, and no others.
+spec fn are_named(districts: [Size], names: [Str], budget: Budget) -> Bool {
+  districts.size == names.size and every name in names {
+    any at in districts {
+      at < budget.districts.size and key_of(budget.districts[at]) == key_of(name)
+    }
+  }
+}
+
+fn Assessor.find_districts(self, names: [Str]) -> List<Size> {
+  claim if succeeds {
+    result.is_sorted()
+      and every at in result { at < @budget.districts.size and result.count_of(at) == 1 }
+  }
+
+  claim if succeeds { are_named(result, names, @budget) }
+
+  positions = @districts.positions_of(names)
+  spec as_listed = positions
+  sorted = positions.sorted()
+  prove every at, name in names {
+    sorted.has(as_listed[at]) and key_of(@budget.districts[as_listed[at]]) == key_of(name)
+  }
+
+  sorted
+}
+
 fn Assessor.assess(edit self, row: Row) -> Parcel {
   claim if succeeds { result.fits(@budget) }
 
-  // The value, the class and the exemptions are those that the row names.
+  // The value, the class, the exemptions and the districts are those that the row names.
   claim if succeeds {
     result.id == row.parcel
       and money.parse_amount(row.value) == result.value
@@ -194,12 +234,8 @@ fn Assessor.assess(edit self, row: Row) -> Parcel {
     }
   }
 
-  // It's in each district that the row names, and in no other.
-  spec places = names_in(row.districts)
   claim if succeeds {
-    result.districts.size == places.size and every name in places {
-      any position in result.districts { key_of(@budget.districts[position]) == key_of(name) }
-    }
+    are_named(result.districts, names_in(row.districts), @budget)
   }
 
   @seen.add(row.parcel)
@@ -209,7 +245,7 @@ fn Assessor.assess(edit self, row: Row) -> Parcel {
   }
 
   exemptions = @exemptions.positions_of(names_in(row.exemptions))
-  districts = @districts.positions_of(names_in(row.districts)).sorted()
+  districts = @find_districts(names_in(row.districts))
   Parcel { id: row.parcel, class, value, exemptions, districts }
 }
 
