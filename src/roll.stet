@@ -27,10 +27,13 @@ pub spec fn Parcel.fits(self, budget: Budget) -> Bool {
     and @districts.is_sorted()
 }
 
-// The parcel's exemptions that count for this fund.
-spec fn Parcel.exact_reliefs(self, fund: Size, budget: Budget) -> [Relief] {
-  @exemptions
-    .filter(at => at < budget.exemptions.size and budget.exemptions[at].counts_for(fund))
+// Those of these exemptions that count for the fund.
+pub spec fn counted_for(fund: Size, exemptions: [Size], budget: Budget) -> [Size] {
+  exemptions.filter(at => at < budget.exemptions.size and budget.exemptions[at].counts_for(fund))
+}
+
+pub spec fn Parcel.exact_reliefs(self, fund: Size, budget: Budget) -> [Relief] {
+  counted_for(fund, @exemptions, budget)
     .map(at => if at < budget.exemptions.size { budget.exemptions[at].relief } else { :amount(0) })
 }
 
