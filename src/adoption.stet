@@ -61,6 +61,24 @@ pub proof fn all_together_are_as_shown(
   amended_plan_is_the_later_one(now, later, roll, changes)
 }
 
+// Those proofs may use one roll for both budgets, since adopting changes no taxable value.
+pub proof fn adopting_keeps_the_assessment(
+  budget: Budget,
+  passed: [Text],
+  now: Budget,
+  roll: Roll,
+) {
+  require budget.adopting(passed) returns adopted and adopted == now
+  claim roll.is_assessed_by(now) == roll.is_assessed_by(budget)
+
+  prove now.classes == budget.classes and now.exemptions == budget.exemptions
+  prove every fund in 0..budget.funds.size {
+    every parcel in roll.parcels {
+      parcel.exact_reliefs(fund, now) == parcel.exact_reliefs(fund, budget)
+    }
+  }
+}
+
 proof fn changes_add_up(amendments: [Amendment], first: [Text], later: [Text], fund: Int) {
   require every key in first { later.has(key) }
 

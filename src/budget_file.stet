@@ -51,14 +51,25 @@ fn ExemptionEntry.relief(self) -> Relief {
   }
 }
 
-fn ExemptionEntry.exemption(self, fund_names: Names) -> Exemption {
+// It's limited just if the file limits it, and then to just the funds that are named there.
+spec fn ExemptionEntry.is_kept_by(self, exemption: Exemption, funds: [Fund]) -> Bool {
+  names = @funds else return exemption.funds is none
+  exemption.funds is some(listed) and listed.size == names.size and every at, fund in listed {
+    fund < funds.size and key_of(funds[fund].name) == key_of(names[at])
+  }
+}
+
+fn ExemptionEntry.exemption(self, funds: [Fund], fund_names: Names) -> Exemption {
+  proved require fund_names.keys == funds.map(fund => key_of(fund.name))
+  claim if succeeds { @is_kept_by(result, funds) }
+
   relief = @relief()
-  listed = @funds else return Exemption { name: @name, relief }
-  funds = fund_names.positions_of(listed.map(name => name[..])) catch e {
+  names = @funds else return Exemption { name: @name, relief }
+  listed = fund_names.positions_of(names.map(name => name[..])) catch e {
     fail e.at("exemption \"{@name}\"")
   }
 
-  Exemption { name: @name, relief, funds }
+  Exemption { name: @name, relief, funds: listed }
 }
 
 // A printable rate is allowed just if it's within the ceiling as the file states it.
@@ -69,8 +80,17 @@ spec fn FundEntry.is_kept_by(self, fund: Fund, decimals: Decimals) -> Bool {
   }
 }
 
-fn FundEntry.fund(self, decimals: Decimals, district_names: Names) -> Fund {
-  claim if succeeds { @is_kept_by(result, decimals) }
+// The fund has the district that the file names for it, or none if the file names none.
+spec fn FundEntry.has_district_of(self, fund: Fund, districts: [Text]) -> Bool {
+  name = @district else return fund.district is none
+  fund.district is some(at) and at < districts.size and key_of(districts[at]) == key_of(name)
+}
+
+fn FundEntry.fund(self, decimals: Decimals, districts: [Text], district_names: Names) -> Fund {
+  proved require district_names.keys == districts.map(name => key_of(name))
+  claim if succeeds {
+    @is_kept_by(result, decimals) and @has_district_of(result, districts)
+  }
 
   ceiling = @ceiling.map(stated => highest_rate_within(stated, decimals))
   district = @district.map(name => district_names.position(name)) catch e {
@@ -108,6 +128,13 @@ fn budget_in(file: BudgetFile) -> Budget {
   claim if succeeds {
     result.funds.size == file.funds.size and every at, entry in file.funds {
       entry.is_kept_by(result.funds[at], result.rules.decimals)
+        and entry.has_district_of(result.funds[at], result.districts)
+    }
+  }
+
+  claim if succeeds {
+    result.exemptions.size == file.exemptions.size and every at, entry in file.exemptions {
+      entry.is_kept_by(result.exemptions[at], result.funds)
     }
   }
 
@@ -133,11 +160,11 @@ fn budget_in(file: BudgetFile) -> Budget {
     }),
     districts,
     exemptions: [],
-    funds: file.funds.map(entry => entry.fund(file.rate_decimals, district_names)),
+    funds: file.funds.map(entry => entry.fund(file.rate_decimals, districts, district_names)),
   }
 
   fund_names = budget.fund_names()
-  budget.exemptions = file.exemptions.map(entry => entry.exemption(fund_names))
+  budget.exemptions = file.exemptions.map(entry => entry.exemption(budget.funds, fund_names))
   for entry in file.amendments {
     amendment = entry.amendment(budget.funds, fund_names) catch e {
       fail e.at("amendment \"{entry.name}\"")
