@@ -55,6 +55,36 @@ fn Parcel.taxable(self, fund: Size, budget: Budget) -> Amount {
   assessment.taxable_value(@value, assessed_at, reliefs)
 }
 
+// One more exemption never raises a parcel's taxable value, whichever funds it counts for.
+pub proof fn an_exemption_never_adds_taxable_value(
+  parcel: Parcel,
+  exempted: Parcel,
+  at: Size,
+  fund: Size,
+  budget: Budget,
+  before: Int,
+  after: Int,
+) {
+  require at < exempted.exemptions.size, parcel.exemptions == exempted.exemptions.without(at)
+  require exempted == Parcel { ..parcel, exemptions: exempted.exemptions }
+  require parcel.is_taxed_on(before, fund, budget), exempted.is_taxed_on(after, fund, budget)
+  claim after <= before
+
+  spec all = exempted.exemptions
+  prove all == all[..at] + [all[at]] + all[at + 1..]
+  prove parcel.exemptions == all[..at] + all[at + 1..]
+  spec left = counted_for(fund, all[..at], budget)
+  spec right = counted_for(fund, all[at + 1..], budget)
+  prove counted_for(fund, parcel.exemptions, budget) == left + right
+  prove counted_for(fund, all, budget) == left + counted_for(fund, [all[at]], budget) + right
+  if counted_for(fund, [all[at]], budget).size == 0 {
+    prove parcel.exact_reliefs(fund, budget) == exempted.exact_reliefs(fund, budget)
+  } else {
+    prove parcel.exact_reliefs(fund, budget)
+      == exempted.exact_reliefs(fund, budget).without(left.size)
+  }
+}
+
 // Other modules refer to a parcel by its `place`, which is its position in the roll.
 pub type Roll {
   pub readonly parcels: List<Parcel>,
@@ -122,6 +152,24 @@ pub fn Roll.new(take parcels: List<Parcel>, budget: Budget) -> Roll {
 
 // A parcel's one taxable value, if the budget is uniform.
 pub fn Roll.taxable(self, place: Size) -> Amount { @bases[0][place] }
+
+pub proof fn a_uniform_budget_has_one_base(roll: Roll, budget: Budget, fund: Size) {
+  require roll.is_assessed_by(budget), budget.is_uniform(), fund < budget.funds.size
+  require every each in budget.funds {
+    if each.district is some(at) { at < budget.districts.size }
+  }
+
+  claim roll.bases[fund] == roll.bases[0]
+
+  prove every parcel in roll.parcels {
+    parcel.exact_reliefs(fund, budget) == parcel.exact_reliefs(0, budget)
+  } by {
+    prove every each in budget.exemptions { each.counts_for(fund) and each.counts_for(0) }
+    prove counted_for(fund, parcel.exemptions, budget) == counted_for(0, parcel.exemptions, budget)
+  }
+
+  prove every place in 0..roll.parcels.size { roll.bases[fund][place] == roll.bases[0][place] }
+}
 
 pub fn Roll.taxable_total(self, fund: Size) -> Cents { @bases[fund].sum(taxable => i128(taxable)) }
 
