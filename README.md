@@ -35,6 +35,40 @@ Both commands take `--adopt`. It can be repeated, and so can `--add`, where `Lib
 The exit code is 0 if every fund is paid for, 1 if a ceiling leaves one short, 2 for a mistake in
 the input, and 3 if the output couldn't be written. A pipe that's closed early gives 141.
 
+## Districts, and exemptions for only some funds
+In [example/districts.json](example/districts.json), only the village pays for its streetlights, and
+a veteran's exemption counts for the town but not the school. These are parts of it:
+
+    "districts": [{ "name": "Village" }, { "name": "North Fire" }, { "name": "South Fire" }]
+    { "name": "Veteran", "percent": 15, "funds": ["General", "Streetlights"] }
+    { "name": "Streetlights", "needs": 450, "district": "Village" }
+
+Its roll, [example/districts.csv](example/districts.csv), says which districts each parcel is in:
+
+    parcel,class,value,exemptions,districts
+    1 Main St,Residential,200000,Homestead;Veteran,Village;North Fire
+    7 Far Ln,Farm,120500,,
+
+Part of what `out/taxrate rates example/districts.json example/districts.csv` prints:
+
+    Fund          Paid by           Taxable   Rate       Needs      Raises  Surplus
+    General       Town        $1,220,400.00   4.92   $6,000.00   $6,004.38    $4.38
+    School        Town        $1,150,400.00  12.17  $14,000.00  $14,000.37    $0.37
+    Streetlights  Village       $451,800.00   1.00     $450.00     $451.80    $1.80
+    North engine  North Fire    $791,800.00   1.14     $900.00     $902.65    $2.65
+    South engine  South Fire    $431,300.00   1.16     $500.00     $500.31    $0.31
+    Total                                           $21,850.00  $21,859.51    $9.51
+
+    Area                  Parcels   Rate
+    Town only                   1  17.09
+    North Fire                  1  18.23
+    South Fire                  2  18.25
+    Village + North Fire        3  19.23
+
+Parcels in exactly the same districts make up an area, which has its own rate and typical
+properties. The bills give each parcel's area, and its taxable value for each fund. A budget with no
+districts and no `funds` on any exemption prints as in the first example.
+
 ## The two files
 The budget is JSON, as in [example/budget.json](example/budget.json). Amounts are dollars, up to a
 trillion each.
@@ -47,37 +81,54 @@ trillion each.
 | `round_to` | Each fund's charge on a bill is rounded to the `"cent"` (the default) or `"dollar"` |
 | `installments` | How many payments a bill is split into, from 1 (the default) to 365 |
 | `classes` | Each has a `name`, and may have an `assessed_percent` of value, which is otherwise 100 |
-| `exemptions` | Optional. Each has a `name`, and an `amount` or a `percent` off the assessed value |
-| `funds` | Each has a `name` and what it `needs`, and may have a `ceiling` on its rate |
+| `districts` | Optional. Each has a `name` |
+| `exemptions` | Optional. Each has a `name`, and an `amount` or a `percent` off the assessed value. It counts for the `funds` that it lists, or without that key for all |
+| `funds` | Each has a `name` and what it `needs`, and may have a `ceiling` on its rate. If it names a `district`, only parcels there pay it |
 | `amendments` | Optional. Each has a `name`, and `changes` to what the named funds need |
 
 The parcels are UTF-8 CSV, as in [example/parcels.csv](example/parcels.csv), with the columns
-`parcel`, `class`, `value` and `exemptions`. Other columns are ignored. A value may be written as
-`250000` or `"$250,000.00"`, and semicolons separate a parcel's exemptions.
+`parcel`, `class`, `value` and `exemptions`, and `districts` if the budget lists any. Other columns
+are ignored. A value may be written as `250000` or `"$250,000.00"`, and semicolons separate a
+parcel's exemptions or districts. A run is refused if some fund has no taxable value at all.
 
 ## What's proved, and what's tested
 The proofs are about the figures that the program works out, from the input as it was read. They
 cover every calculation that returns an answer, and rely on the claims of Stet's own libraries.
 
 **Rates**
-- A fund's rate raises what it needs or else is at its ceiling, it's never above that ceiling, and
-  no lower printable rate would raise enough. A ceiling allows just the rates that are within it.
-- The budget has each fund that its file lists, with the need and the ceiling that are stated there.
+- A fund's rate raises what it needs from those who pay it or else is at its ceiling, it's never
+  above that ceiling, and no lower printable rate would raise enough. A ceiling allows just the
+  rates that are within it.
+- The budget has each fund that its file lists, with the need, the ceiling and the district that are
+  stated there. Each exemption counts for just the funds that are stated there.
 - The run ends as short just when some fund has no rate within its ceiling that would be enough.
   Otherwise the bills pay for the whole budget. The rate that a short fund is said to need is the
   lowest that would do.
-- The town's rate is the sum of the funds' rates. A bill is that rate on the taxable value, give or
-  take half a cent or dollar for each fund.
+- An area's rate is the sum of the rates of the funds that it pays, and the town's is the sum of them
+  all. If those funds tax a parcel on one value, its bill is that rate on that value, give or take
+  half a cent or dollar for each fund in the budget.
 - The search for the rates always ends, and never overflows.
 
 **Bills**
 - Each charge is the tax rounded to the nearest cent or dollar, and is never negative.
 - A fund's revenue is the sum of its charges, and the town's is the sum of every parcel's bill.
 - A bill's installments add up to it. None is negative, and no two are more than a cent apart.
-- Each parcel's taxable value follows from the value, class and exemptions that its row names, with
-  no exemption taken twice. It's never above the parcel's value, and never below zero.
+- A parcel's taxable value for a fund is zero outside the fund's district. Otherwise it follows from
+  the value and class that its row names, and those of the row's exemptions that count for the fund,
+  with none taken twice. It's never above the parcel's value, and never below zero.
+- With no districts and no limited exemptions, a parcel has the same taxable value for every fund.
 - At the same rates, an exemption never raises a bill. It can raise the rates, as NOTES.md explains.
-- A typical parcel has the median taxable value in its class, and every class with parcels has one.
+
+**Districts and limited exemptions**
+- A parcel is in just the districts that its row names, and pays nothing toward any other.
+- An amendment that only changes the funds of districts that a parcel isn't in changes none of its
+  charges.
+- Whichever parcels have an exemption, a fund that it doesn't count for has the same rate and the
+  same charges.
+- Each parcel is in one area, along with just those that are in the same districts. The areas are in
+  order: fewer districts first, and then by the budget's order.
+- Among an area's parcels, each class that has any gets one typical parcel. It's the median by bill,
+  then by summed taxable values, then by place in the roll.
 
 **Amendments**
 - Adopting amendments adds each one's changes once, and leaves the others proposed.
@@ -92,18 +143,22 @@ cover every calculation that returns an answer, and rely on the claims of Stet's
 **Only tested**
 - Reading the JSON, the CSV's rows and cells, amounts and options. That includes that valid files
   are accepted, that each row becomes one parcel, and which names count as the same. It also
-  includes handing on what was read unchanged, such as the budget, its settings, classes and
-  exemptions, and the `--adopt`s.
+  includes handing on what was read unchanged, such as the budget, its settings and classes, what
+  its exemptions are worth, and the `--adopt`s.
+- That a fund is only said to have nothing to tax if that's so, and which fund is named.
+- That the report asks for each area's typical parcels at the run's rates, and keeps them for every
+  amendment.
 - That the earliest installments take the odd cents.
-- Printing: which figure goes in which cell, which amendment goes under which heading, the Change
-  and Surplus columns, the wording of a shortfall, and the exit code that stands for each outcome.
+- Printing: which layout is used, which figure goes in which cell, which amendment goes under which
+  heading, the areas' names, the totals of value and taxable value, the Change and Surplus columns,
+  the wording of a shortfall, and the exit code that stands for each outcome.
 
 For those, tests compare all that both commands print, and their exit codes, with a model that tries
-every rate. Its towns are tiny, with three funds, up to three amendments, any of them adopted, and
-up to three `--add`s. Other tests draw amounts of any size, names with invisible marks around them,
-and rolls in the ways that programs export them. A script checks the built program on 100,000
-parcels and on the largest amounts. With five funds and ten amendments, those parcels take about a
-second.
+every rate. Its towns are tiny, with three funds, up to three districts, two exemptions that may be
+limited, up to three amendments, any of them adopted, and up to three `--add`s. Other tests draw
+amounts of any size, names with invisible marks around them, and rolls in the ways that programs
+export them. A script checks the built program on 100,000 parcels, with and without districts, and
+on the largest amounts. With five funds and ten amendments, those parcels take about a second.
 
 **Checked at run time**
 - Outside the search for the rates, an overflow or a bad index stops the program, and never gives a

@@ -36,8 +36,11 @@ expect_text err 'the output is incomplete'
 expect_exit 0 "$PROGRAM" --help
 expect_text out usage
 
-# The figures that README.md shows for the example.
+# The figures that README.md shows for the examples.
 example=$(dirname "$0")/../example
 expect_exit 0 "$PROGRAM" rates "$example/budget.json" "$example/parcels.csv"
 expect_text out 'Total    14.66  $88,350.00  $88,478.46  $128.46'
 expect_text out 'Residential       $3,745.31  +$254.76'
+expect_exit 0 "$PROGRAM" rates "$example/districts.json" "$example/districts.csv"
+expect_text out 'Streetlights  Village       $451,800.00   1.00     $450.00     $451.80    $1.80'
+expect_text out 'Village + North Fire        3  19.23'
