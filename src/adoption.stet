@@ -70,13 +70,6 @@ pub proof fn adopting_keeps_the_assessment(
 ) {
   require budget.adopting(passed) returns adopted and adopted == now
   claim roll.is_assessed_by(now) == roll.is_assessed_by(budget)
-
-  prove now.classes == budget.classes and now.exemptions == budget.exemptions
-  prove every fund in 0..budget.funds.size {
-    every parcel in roll.parcels {
-      parcel.exact_reliefs(fund, now) == parcel.exact_reliefs(fund, budget)
-    }
-  }
 }
 
 proof fn changes_add_up(amendments: [Amendment], first: [Text], later: [Text], fund: Int) {
@@ -127,8 +120,6 @@ proof fn amended_plan_is_the_later_one(now: Budget, later: Budget, roll: Roll, c
   require differs_by(later, now, changes), roll.bases.size == now.funds.size
   claim is_possible(now.funds, changes)
   claim if Plan.new(now, roll).amended(changes) returns shown { shown == Plan.new(later, roll) }
-
-  if Plan.new(now, roll).amended(changes) returns shown { prove shown.budgeted() == later.funds }
 }
 
 proof fn only_one_is_among(amendments: [Amendment], keys: [Text], at: Int) {

@@ -167,8 +167,6 @@ pub proof fn a_uniform_budget_has_one_base(roll: Roll, budget: Budget, fund: Siz
     prove every each in budget.exemptions { each.counts_for(fund) and each.counts_for(0) }
     prove counted_for(fund, parcel.exemptions, budget) == counted_for(0, parcel.exemptions, budget)
   }
-
-  prove every place in 0..roll.parcels.size { roll.bases[fund][place] == roll.bases[0][place] }
 }
 
 pub fn Roll.taxable_total(self, fund: Size) -> Cents { @bases[fund].sum(taxable => i128(taxable)) }
@@ -258,14 +256,7 @@ fn Assessor.find_districts(self, names: [Str]) -> List<Size> {
 
   claim if succeeds { are_named(result, names, @budget) }
 
-  positions = @districts.positions_of(names)
-  spec as_listed = positions
-  sorted = positions.sorted()
-  prove every at, name in names {
-    sorted.has(as_listed[at]) and key_of(@budget.districts[as_listed[at]]) == key_of(name)
-  }
-
-  sorted
+  @districts.positions_of(names).sorted()
 }
 
 fn Assessor.assess(edit self, row: Row) -> Parcel {

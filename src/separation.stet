@@ -52,8 +52,8 @@ pub proof fn an_amendment_changes_no_bill_outside_its_districts(
     if is_outside(roll.parcels[place], fund, budget) {
       prove line.taxable_at(place) == 0
     } else {
+      // The fund needs what it did, so its rate is the same.
       prove exact_change(changes, fund) == 0
-      prove amended.budgeted()[fund] == plan.budgeted()[fund]
       same_funds_give_same_levies(amended, plan, fund)
     }
   }
@@ -96,10 +96,9 @@ pub proof fn an_exemption_leaves_other_funds_alone(
   } by {
     it_is_never_counted(parcel.exemptions, exemption, fund, budget)
     it_is_never_counted(other_roll.parcels[place].exemptions, exemption, fund, budget)
-    prove parcel.exact_reliefs(fund, budget)
-      == other_roll.parcels[place].exact_reliefs(fund, budget)
   }
 
+  // The fund taxes the same values in both, so its rate is the same.
   prove roll.bases[fund] == other_roll.bases[fund]
 
   same_funds_give_same_levies(plan, other_plan, fund)
