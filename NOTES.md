@@ -33,9 +33,9 @@
   order, as in "Village + North Fire", or "Town only". Areas with fewer districts come first, and
   then they go by the budget's order. An area's rate is the sum of the rates of the funds it pays.
   Its count of parcels is written with commas, as in 1,200.
-- A class has a typical parcel in each area where it has any, and fully exempt parcels count. They're
-  ranked by bill at the run's rates, then by taxable values summed over the funds, then by place in
-  the roll. The typical one is the middle one, or the first of two.
+- A class has a typical parcel in each area where it has any, and fully exempt parcels count. The
+  parcels are ranked by bill at the run's rates, then by taxable values summed over the funds, then
+  by place in the roll. The typical one is the middle one, or the first of two.
 - Every amendment shows the run's typical parcels. Once it's adopted they get the bills that were
   shown, but others may then be typical.
 - A budget that lists a district, even an unused one, or gives an exemption `funds` is printed by

@@ -104,9 +104,9 @@ cover every calculation that returns an answer, and rely on the claims of Stet's
 - The run ends as short just when some fund has no rate within its ceiling that would be enough.
   Otherwise the bills pay for the whole budget. The rate that a short fund is said to need is the
   lowest that would do.
-- An area's rate is the sum of the rates of the funds that it pays, and the town's is the sum of them
-  all. If those funds tax a parcel on one value, its bill is that rate on that value, give or take
-  half a cent or dollar for each fund in the budget.
+- An area's rate is the sum of the rates of the funds that it pays, and the town's is the sum of all
+  the funds' rates. If a parcel has one taxable value for the funds that it pays, its bill is its
+  area's rate on that value, give or take half a cent or dollar for each fund in the budget.
 - The search for the rates always ends, and never overflows.
 
 **Bills**
