@@ -1,29 +1,36 @@
 # Notes
 
 ## Open questions about the spec
-- **Is an exemption "limited" if its `funds` lists every fund?** It's taken to be, so the output has
-  the layout with areas. The alternative is the plain layout, until a fund is added that it omits.
-- **Should a district's name be refused if it reads like an area's?** "Town", "Town only" and
-  "A + B" are accepted. Every figure is right, but two rows may then have the same label.
+- **What if a parcel's estimate is more than its bill?** That happens if it has just become exempt,
+  for example. The first installment can't then be the estimate unless the others are negative, and
+  no installment ever has been (rule 5). So it's the whole bill, the others are 0.00, and `bills`
+  warns of the excess on standard error. Any refund is left to the clerk. The alternatives are to
+  show the excess as a credit in the later installments, or to refuse the run.
 
 ## Rules that must always hold
 1. A fund's rate raises what the fund needs from those who pay it, unless its ceiling prevents that.
 2. Nobody pays a higher rate than the budget needs: no lower printable rate would raise enough.
 3. No rate is above its ceiling, and a fund that's held back by one is reported as short.
 4. The revenue that's reported is exactly what the bills add up to.
-5. A bill's installments add up to that bill.
+5. A bill's installments add up to that bill, and none is negative.
 6. At the same rates, an exemption never raises a bill. It never takes one below zero.
 7. What the hearing is told about an amendment is what happens if it's adopted.
 8. Nobody pays toward a district that they aren't in, and an amendment to only a district's funds
    changes no bill outside it.
 9. An exemption changes neither the rate nor any charge of a fund that it doesn't count for.
+10. An estimate changes no rate, no charge and no bill's total.
+11. A parcel's installments after the first are never more than a cent apart.
 
 ## Other rules
 - A half always rounds up: in a charge, and to the cent in an assessed value or a percent exemption.
 - The class's percentage applies first. Every percent exemption is of that assessed value, and all
   of a parcel's exemptions that count for a fund are added together. Outside a fund's district, a
   parcel's taxable value for that fund is zero.
-- The earliest installments take the odd cents, even if the bill is in whole dollars.
+- The earliest installments take the odd cents, even if the bill is in whole dollars. With
+  `estimates`, the first is the parcel's estimate, to the cent, and the others split the rest.
+- A blank estimate is 0.00, so that parcel's first installment is 0.00 too.
+- The warning of an estimate that's above its bill is a line for each such parcel, after any
+  shortfalls. It doesn't change the exit code, and `rates` doesn't print it.
 - A ceiling may have up to 6 decimals. With more than a rate may have, it allows the highest
   printable rate below it.
 - A fund that's held back gets its ceiling's rate. No other fund's surplus makes up for it, though
@@ -58,7 +65,8 @@
   message names the first such fund, whether or not the budget has districts.
 - Blank rows in the roll are skipped, even above the header. Every other row needs as many cells as
   the header, and each column that's read may be there once. `districts` is required if the budget
-  lists any district, and is otherwise ignored.
+  lists any district, and `estimate` if it sets `estimates`. Each is otherwise ignored.
+- Both commands refuse `estimates` with only one installment, or an estimate that couldn't be a value.
 - There's no ceiling but a stated one, so a rate may take more than the whole taxable value.
 - Control characters in a name are printed as U+FFFD. In the bills, a name that a spreadsheet would
   run as a formula gets a `'` before it.
@@ -78,3 +86,6 @@
   aren't adapted to Excel, which may take 007 or 3-4 for a number or a date, and garble accents.
 - No amendment may depend on another. If a cut is only possible after another amendment has passed,
   the budget is refused, even with that one adopted.
+- An exemption whose `funds` lists every fund counts as limited, so the output is by area.
+- A district may be named like an area, as in "Town", "Town only" or "A + B", though two rows may
+  then have the same label.
