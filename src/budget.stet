@@ -42,6 +42,8 @@ pub data Budget {
   town: Text,
   rules: Rules,
   installments: installments.Count,
+  // Says that the first installment was sent before the rates were set.
+  has_estimates: Bool = false,
   classes: List<Class>,
   districts: List<Text> = [],
   exemptions: List<Exemption>,

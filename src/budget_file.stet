@@ -29,6 +29,7 @@ data BudgetFile is Json {
   rate_decimals: Decimals,
   round_to: Rounding = :cent,
   installments: installments.Count = 1,
+  estimates: Bool = false,
   classes: List<ClassEntry>,
   districts: List<DistrictEntry> = [],
   exemptions: List<ExemptionEntry> = [],
@@ -148,12 +149,17 @@ fn budget_in(file: BudgetFile) -> Budget {
     every amendment in result.amendments { amendment.fits(result.funds) }
   }
 
+  if file.estimates and file.installments == 1 {
+    fail Mistake { message: `"estimates" is true, but the budget has only one installment` }
+  }
+
   districts: List<Text> = file.districts.map(entry => entry.name)
   district_names = Names.of("district", districts)
   var budget = Budget {
     town: file.town,
     rules: Rules { per: file.rate_per, decimals: file.rate_decimals, rounding: file.round_to },
     installments: file.installments,
+    has_estimates: file.estimates,
     classes: file.classes.map(entry => Class {
       name: entry.name,
       assessed_at: entry.assessed_percent,

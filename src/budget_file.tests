@@ -42,7 +42,19 @@ test "by default, rates are per 1,000 and bills are to the cent and paid at once
     `{"town": "", "rate_decimals": 2, "classes": [], "funds": [{"name": "A", "needs": 1}]}`
   )
   expect budget.rules == Rules { per: 1000, decimals: 2, rounding: :cent }
-  expect budget.installments == 1
+  expect budget.installments == 1 and not budget.has_estimates
+}
+
+test "a budget may have estimates, if there's a later installment to collect the balance" {
+  has_estimates = each(false, true)
+  text = sample.replace(`"installments": 4`, "\"installments\": 2, \"estimates\": {has_estimates}")
+  expect read_budget(text).has_estimates == has_estimates
+
+  expect refusal(`"installments": 4`, `"estimates": false`) == "accepted"
+  expect refusal(`"installments": 4`, each("", `"installments": 1, `) + `"estimates": true`)
+    == `"estimates" is true, but the budget has only one installment`
+  expect refusal(`ments": 4`, `ments": 4, "estimates": ` + each(`"true"`, "1"))
+    .starts_with(`"estimates": `)
 }
 
 test "a bad number or a misspelled key is refused, with its place" {
