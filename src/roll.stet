@@ -14,6 +14,8 @@ pub data Parcel {
   value: Amount,
   exemptions: List<Size> = [],
   districts: List<Size> = [],
+  // Every parcel has one if the budget has estimates, and otherwise none.
+  estimate: Amount? = none,
 }
 
 // Says that the budget has the parcel's class, exemptions and districts, and that none is there
@@ -172,7 +174,7 @@ pub proof fn a_uniform_budget_has_one_base(roll: Roll, budget: Budget, fund: Siz
 pub fn Roll.taxable_total(self, fund: Size) -> Cents { @bases[fund].sum(taxable => i128(taxable)) }
 
 // The cells of one row that matter.
-type Row { parcel: Str, class: Str, value: Str, exemptions: Str, districts: Str }
+type Row { parcel: Str, class: Str, value: Str, exemptions: Str, districts: Str, estimate: Str? }
 
 // Where those cells are, and how many a row has in all.
 type Columns {
@@ -182,6 +184,7 @@ type Columns {
   value: Size,
   exemptions: Size,
   districts: Size?,
+  estimate: Size?,
 }
 
 fn column_named(name: Str, keys: [Text]) -> Size {
@@ -194,7 +197,7 @@ fn column_named(name: Str, keys: [Text]) -> Size {
 }
 
 // The exemptions column is required even if it's empty, so that a misspelled heading can't drop
-// them. So is the districts column, but only if the budget has any.
+// them. So are the districts and estimate columns, but only if the budget has those.
 fn Columns.new(headings: [Text], budget: Budget) -> Columns {
   keys = headings.map(heading => key_of(heading))
   Columns {
@@ -204,6 +207,7 @@ fn Columns.new(headings: [Text], budget: Budget) -> Columns {
     value: column_named("value", keys),
     exemptions: column_named("exemptions", keys),
     districts: if budget.districts.is_empty() { none } else { column_named("districts", keys) },
+    estimate: if budget.has_estimates { column_named("estimate", keys) } else { none },
   }
 }
 
@@ -259,6 +263,17 @@ fn Assessor.find_districts(self, names: [Str]) -> List<Size> {
   @districts.positions_of(names).sorted()
 }
 
+fn amount_in(cell: Str, column: Str) -> Amount {
+  money.parse_amount(cell) else fail Mistake {
+    message: "the {column} \"{cell}\" isn't dollars and cents from 0 to a trillion",
+  }
+}
+
+// A blank cell means that no estimate was sent.
+fn estimate_in(cell: Str) -> Amount {
+  if cell.is_blank() { 0 } else { amount_in(cell, "estimate") }
+}
+
 fn Assessor.assess(edit self, row: Row) -> Parcel {
   claim if succeeds { result.fits(@budget) }
 
@@ -282,13 +297,11 @@ fn Assessor.assess(edit self, row: Row) -> Parcel {
 
   @seen.add(row.parcel)
   class = @classes.position(row.class)
-  value = money.parse_amount(row.value) else fail Mistake {
-    message: "the value \"{row.value}\" isn't dollars and cents from 0 to a trillion",
-  }
-
+  value = amount_in(row.value, "value")
   exemptions = @exemptions.positions_of(names_in(row.exemptions))
   districts = @find_districts(names_in(row.districts))
-  Parcel { id: row.parcel, class, value, exemptions, districts }
+  estimate = row.estimate.map(cell => estimate_in(cell))
+  Parcel { id: row.parcel, class, value, exemptions, districts, estimate }
 }
 
 // Spreadsheets leave blank rows, even above the header. This returns false if only those are left.
@@ -323,6 +336,7 @@ fn read_parcels(text: Str, budget: Budget) -> List<Parcel> {
       value: cells[columns.value].trim(),
       exemptions: cells[columns.exemptions],
       districts: if columns.districts is some(column) { cells[column] } else { "" },
+      estimate: if columns.estimate is some(column) { cells[column].trim() } else { none },
     }
 
     parcels.push(assessor.assess(row) catch e { fail e.at("line {reader.line}") })

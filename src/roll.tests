@@ -151,6 +151,43 @@ test "there has to be one districts column if the budget has districts, and othe
     == "accepted"
 }
 
+const estimating_town = Budget { ..town, installments: 2, has_estimates: true }
+
+fn estimates_in(rows: Str, last_columns: Str = ", Estimate") -> List<Amount?> {
+  roll = read_roll("parcel,class,value,exemptions{last_columns}\n{rows}", estimating_town)
+  roll.parcels.map(parcel => parcel.estimate)
+}
+
+test "an estimate is written as a value is" (cents: Amount) {
+  cell = each(" {money.plain(cents)} ", "\"{money.dollars(cents)}\"")
+  expect estimates_in("a,Home,1,,{cell}\nb,Home,1,,1000000000000") == [cents, money.max_amount]
+}
+
+test "a blank estimate is zero" {
+  blank = each("", " ", "\t", "\u{a0}", `""`)
+  expect estimates_in("a,Home,1,,{blank}\nb,Home,1,,7\nc,Home,1,,{blank}") == [0, 7_00, 0]
+}
+
+test "an estimate that isn't an amount is refused, with its line" {
+  cell = each("-5", "not sent", "$", "1.234", "250.000", "12,50", "1000000000000.01")
+  expect estimates_in("a,Home,1,,1\n\nb,Home,1,,\"{cell}\"") fails Mistake {
+    message: "line 4: the estimate \"{cell}\" isn't dollars and cents from 0 to a trillion",
+  }
+}
+
+test "there has to be one estimate column if the budget has estimates, and otherwise it's ignored" {
+  expect estimates_in("a,Home,1,,1", last_columns: ",estimates") fails Mistake {
+    message: `line 1: there's no column named "estimate"`,
+  }
+
+  expect estimates_in("a,Home,1,,1,1", last_columns: ",estimate,Estimate") fails Mistake {
+    message: `line 1: column "estimate" is listed twice`,
+  }
+
+  roll = read_roll("parcel,class,value,exemptions,estimate,Estimate\na,Home,1,,1,not sent", town)
+  expect roll.parcels[0].estimate is none
+}
+
 table Filler | text: Str {
   nothing    | ""
   space      | " "
