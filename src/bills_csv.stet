@@ -27,7 +27,7 @@ fn write_header(edit writer: csv.Writer, plan: Plan, is_uniform: Bool) {
 fn write_bill(edit writer: csv.Writer, budget: Budget, roll: Roll, plan: Plan, place: Size) {
   is_uniform = budget.is_uniform()
   parcel = roll.parcels[place]
-  bill = plan.bill(place)
+  bill = plan.bill(place, parcel.estimate)
   writer.write_cell(replace_control_chars(parcel.id))
   writer.write_cell(replace_control_chars(budget.classes[parcel.class].name))
   if not is_uniform {

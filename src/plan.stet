@@ -3,7 +3,7 @@ import ./billing { Rules, exact_charge }
 import ./budget { Budget, Change, Fund, amend, is_amended, is_possible }
 import ./installments
 import ./levy { Base, Levy, exact_revenue, is_out_of_reach }
-import ./money { Cents }
+import ./money { Amount, Cents }
 import ./roll { Roll }
 
 pub data FundLevy { fund: Fund, base: Frozen<Base>, levy: Levy }
@@ -247,18 +247,28 @@ pub fn Plan.revenue(self) -> Cents {
   @funds.sum(line => line.levy.revenue)
 }
 
-pub fn Plan.bill(self, place: Size) -> Bill {
-  require place < @parcel_count
+// Without an estimate, the whole bill is split evenly.
+pub fn Plan.bill(self, place: Size, estimate: Amount? = none) -> Bill {
+  require place < @parcel_count, estimate is none or @installments > 1
   claim result.total == @exact_bill(place)
   claim result.charges.size == @funds.size and result.charges.sum() == result.total
   claim every at, line in @funds { result.charges[at] == line.charge_at(@rules, place) }
 
   claim result.installments.size == @installments and result.installments.sum() == result.total
-  claim every a in result.installments {
-    a >= 0 and every b in result.installments { a - b <= 1 }
+  claim every payment in result.installments { payment >= 0 }
+
+  // Apart from an estimate, no two installments are more than a cent apart.
+  spec shares = if estimate is none { result.installments[..] } else { result.installments[1..] }
+  claim every a in shares {
+    every b in shares { a - b <= 1 }
   }
 
   charges = @funds.map(line => @rules.charge(line.base[place], line.levy.rate))
   total = charges.sum()
-  Bill { charges, total, installments: installments.split(total, @installments) }
+  payments = match estimate {
+    some(sent) => installments.split_after(sent, total, @installments)
+    none => installments.split(total, @installments)
+  }
+
+  Bill { charges, total, installments: payments }
 }
