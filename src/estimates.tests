@@ -123,6 +123,30 @@ test "if estimates is false, the column is ignored" with scenarios {
   expect_run("bills", budget, parcels, CommandResult { stdout })
 }
 
+test "an estimate above its bill makes no installment negative, and is warned of" with scenarios {
+  parcels = """
+    parcel,class,value,exemptions,estimate
+    1 Main St,Residential,200000,Homestead,2402.75
+    2 Main St,Residential,156300,,2146.01
+    4 Ridge Rd,Farm,310000,,2553.77
+    Chapel\u{1b},Residential,400000,Charitable,1800
+    """
+  stdout = """
+    Parcel,Class,Value,Taxable,General tax,Highway tax,Bill,Installment 1,Installment 2,Installment 3
+    1 Main St,Residential,200000.00,175000.00,1692.25,710.50,2402.75,2402.75,0.00,0.00
+    2 Main St,Residential,156300.00,156300.00,1511.42,634.58,2146.00,2146.00,0.00,0.00
+    4 Ridge Rd,Farm,310000.00,186000.00,1798.62,755.16,2553.78,2553.77,0.01,0.00
+    Chapel\u{fffd},Residential,400000.00,0.00,0.00,0.00,0.00,0.00,0.00,0.00
+
+    """
+  stderr = """
+    The estimate for 2 Main St is $0.01 above its bill, so its first installment is $2,146.00.
+    The estimate for Chapel\u{fffd} is $1,800.00 above its bill, so its first installment is $0.00.
+
+    """
+  expect_run("bills", in_installments(3), parcels, CommandResult { stdout, stderr })
+}
+
 fn expect_refusal(budget: Str, parcels: Str, message: Str) {
   refused = CommandResult { exit_code: 2, stderr: "taxrate: {message}\n" }
   expect_run(each("rates", "bills"), budget, parcels, refused)

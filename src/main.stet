@@ -18,7 +18,7 @@ type Command =
 
 data Inputs {
   budget: cli.File,  // a JSON file of funds, classes, districts, exemptions and amendments
-  // a CSV file with the columns parcel, class, value, exemptions and any districts
+  // a CSV file with the columns parcel, class, value, exemptions, and any districts or estimate
   parcels: cli.File,
   adopt: List<Text>,  // treat this amendment as passed
 }
@@ -79,7 +79,8 @@ fn print_bills(inputs: Inputs) -> Plan {
   roll = load_roll(inputs, budget)
   plan = Plan.new(budget, roll)
   io.with_stdout(print => bills_csv.write_bills(budget, roll, plan, print))
-  if plan.is_short() { io.print_error(report.shortfalls(plan).trim_end()) }
+  warnings = report.shortfalls(plan) + report.excess_estimates(roll, plan)
+  if not warnings.is_empty() { io.print_error(warnings.trim_end()) }
   plan
 }
 

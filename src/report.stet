@@ -132,6 +132,21 @@ pub fn shortfalls(plan: Plan) -> Text {
   text
 }
 
+// A sentence for each parcel that was asked for more than it owes, which its row doesn't show.
+pub fn excess_estimates(roll: Roll, plan: Plan) -> Text {
+  var text = ""
+  for place, parcel in roll.parcels {
+    estimate = parcel.estimate else continue
+    bill = plan.bill(place).total
+    if estimate <= bill { continue }
+    excess = "is {dollars(estimate - bill)} above its bill"
+    outcome = "so its first installment is {dollars(bill)}"
+    text += line_of("The estimate for {parcel.id} {excess}, {outcome}.")
+  }
+
+  text
+}
+
 fn Hearing.area_table(self) -> Text {
   var rows: List<List<Text>> = [["Area", "Parcels", "Rate"]]
   for area in @areas {
