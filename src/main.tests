@@ -264,12 +264,18 @@ fn expect_as_modeled(town: Town, questions: [Question]) {
 
 test "both commands match a model that tries every rate" (town: Town, questions: Questions)
     with scenarios {
-  expect_as_modeled(Town { ..town, split: Split {} }, questions)
+  expect_as_modeled(Town { ..town, split: Split {}, has_estimates: false }, questions)
 }
 
 test "they match it with districts and limited exemptions" (town: Town, questions: Questions)
     with scenarios {
-  expect_as_modeled(town, questions)
+  expect_as_modeled(Town { ..town, has_estimates: false }, questions)
+}
+
+test "they match it with estimates" (town: Town, is_plain: Bool, questions: Questions)
+    with scenarios {
+  split = if is_plain { Split {} } else { town.split }
+  expect_as_modeled(Town { ..town, split, has_estimates: true }, questions)
 }
 
 // Generated towns seldom have several parcels in each of many areas.
@@ -299,6 +305,10 @@ test "they match it in a town with every area" (seed: u32, split: Split) with sc
   }
 
   expect_as_modeled(town, [])
+
+  // Some of these estimates are above their bills, and some below.
+  estimated = lots.map(lot => Lot { ..lot, estimate: rng.below(1_50) })
+  expect_as_modeled(Town { ..town, lots: estimated, installments: 4, has_estimates: true }, [])
 }
 
 // Generated towns seldom have all of this at once. F1 is held back under A0, the cuts to F0 in

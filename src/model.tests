@@ -15,6 +15,7 @@ pub data Lot {
   has_homestead: Bool,
   is_veteran: Bool,
   is_in: [Bool; 3] = [false; 3],
+  estimate: Need? = none,  // Without one, its cell is blank.
 }
 
 // `ceiling` is in hundredths.
@@ -53,6 +54,7 @@ pub data Town {
   accounts: [Account; 3],
   motions: Motions,
   split: Split = Split {},
+  has_estimates: Bool = false,
 }
 
 // This parcel is in every town and district, so that a rate is found soon.
@@ -211,7 +213,7 @@ pub fn Town.budget_file(self) -> Text {
   """
     \{"town": "Model", "rate_per": {@per()}, "rate_decimals": {@decimals},
     "round_to": "{if @rounds_to_dollar { "dollar" } else { "cent" }}",
-    "installments": {@installments},
+    "installments": {@installments}, "estimates": {@has_estimates},
     "classes": [\{"name": "Home"}, \{"name": "Farm", "assessed_percent": 62.5}],
     "districts": [{districts.join(",")}],
     "exemptions": [
@@ -238,16 +240,36 @@ pub fn Town.options(self, questions: [Question] = []) -> Text {
 }
 
 pub fn Town.parcels_file(self) -> Text {
-  var text = "parcel,class,value,exemptions,districts\n"
+  var text = "parcel,class,value,exemptions,districts,estimate\n"
   for at, lot in @all_lots() {
     homestead = if lot.has_homestead { "Homestead" } else { "" }
     veteran = if lot.is_veteran { "Veteran" } else { "" }
     listed = [2, 0, 1].filter(district => district < @split.district_count and lot.is_in[district])
     districts = listed.map(district => district_names[district]).join(";")
-    text += "P{at},{lot.class()},{hundredths(lot.value)},{homestead};{veteran},{districts}\n"
+    estimate = if lot.estimate is some(cents) { hundredths(cents) } else { "" }
+    text += "P{at},{lot.class()},{hundredths(lot.value)},{homestead};{veteran},{districts},"
+    text += "{estimate}\n"
   }
 
   text
+}
+
+// The cents are dealt out like cards. With estimates, the first installment takes them until it's
+// the estimate, and then gets no more.
+fn Town.payments(self, lot: Lot, bill: Int) -> List<Int> {
+  var payments = List.filled(@installments, 0)
+  estimate: Int = lot.estimate else 0
+  for cent in 0..bill {
+    if not @has_estimates {
+      payments[cent % @installments] += 1
+    } else if cent < estimate {
+      payments[0] += 1
+    } else {
+      payments[1 + (cent - estimate) % (@installments - 1)] += 1
+    }
+  }
+
+  payments
 }
 
 fn Town.bills(self, funds: [Row]) -> Text {
@@ -261,11 +283,7 @@ fn Town.bills(self, funds: [Row]) -> Text {
   rows += "\n"
   for at, lot in @all_lots() {
     charges = @charges(lot, funds)
-
-    // The cents are dealt out like cards.
-    var payments = List.filled(@installments, 0)
-    for cent in 0..charges.sum() { payments[cent % @installments] += 1 }
-
+    payments = @payments(lot, charges.sum())
     var middle = [@taxable(lot, 0)] + charges, labels = "P{at},{lot.class()}"
     if not @is_plain() {
       middle = [0, 1, 2].flat_map(fund => [@taxable(lot, fund), charges[fund]].list())
@@ -339,6 +357,19 @@ fn Town.shortfalls(self, funds: [Row]) -> Text {
     needed = @rate(at, fund.need, none)
     text += "{fund.name} is {dollars(fund.need - fund.raised)} short: it needs a rate of "
     text += "{@rate_text(needed)}, and its ceiling allows {@rate_text(fund.rate)}.\n"
+  }
+
+  text
+}
+
+fn Town.excesses(self, funds: [Row]) -> Text {
+  var text = ""
+  for at, lot in @all_lots() {
+    first = @payments(lot, @bill(lot, funds))[0]
+    if @has_estimates and lot.estimate is some(sent) and first != sent {
+      text += "The estimate for P{at} is {dollars(sent - first)} above its bill, "
+      text += "so its first installment is {dollars(first)}.\n"
+    }
   }
 
   text
@@ -512,20 +543,27 @@ fn refusal(option: Str, needs: PerFund) -> CommandResult? {
   CommandResult { exit_code: 2, stderr: "taxrate: {option}: {try impossibility(needs)}\n" }
 }
 
+fn Town.budget_refusal(self) -> CommandResult? {
+  if not @has_estimates or @installments > 1 { return refusal("--adopt", @needs()) }
+  message = `"estimates" is true, but the budget has only one installment`
+  CommandResult { exit_code: 2, stderr: "taxrate: budget: {message}\n" }
+}
+
 fn exit_code(funds: [Row]) -> u8 {
   if funds.any(fund => fund.raised < fund.need) { 1 } else { 0 }
 }
 
 // The report has one space between its columns.
 pub fn Town.rates_command(self, questions: [Question]) -> CommandResult {
-  if refusal("--adopt", @needs()) is some(refused) { return refused }
+  if @budget_refusal() is some(refused) { return refused }
   if refusal("--add", plus_each(@needs(), asked_for(questions))) is some(refused) { return refused }
   funds = @fund_rows(@needs())
   CommandResult { exit_code: exit_code(funds), stdout: @report(funds, questions) }
 }
 
 pub fn Town.bills_command(self) -> CommandResult {
-  if refusal("--adopt", @needs()) is some(refused) { return refused }
+  if @budget_refusal() is some(refused) { return refused }
   funds = @fund_rows(@needs())
-  CommandResult { exit_code: exit_code(funds), stdout: @bills(funds), stderr: @shortfalls(funds) }
+  stderr = @shortfalls(funds) + @excesses(funds)
+  CommandResult { exit_code: exit_code(funds), stdout: @bills(funds), stderr }
 }

@@ -2,7 +2,7 @@
 # Runs the built program, $PROGRAM, on a roll far larger than a small town's, and on the largest
 # amounts. It checks the spec's three promises from what's printed, in exact arithmetic, and that
 # adopting the amendments brings what was shown for them. Then it does so for a large town with
-# districts and limited exemptions.
+# districts and limited exemptions, and checks the installments of a large town with estimates.
 import csv
 import json
 import os
@@ -16,9 +16,10 @@ PARCELS = int(sys.argv[1]) if len(sys.argv) > 1 else 100_000
 TRILLION = 10**12
 
 
-def run(command, *options):
+def run(command, *options, stderr=None):
     arguments = [os.environ["PROGRAM"], command, "budget.json", "parcels.csv", *options]
-    return subprocess.run(arguments, check=True, stdout=subprocess.PIPE, text=True).stdout
+    done = subprocess.run(arguments, check=True, stdout=subprocess.PIPE, stderr=stderr, text=True)
+    return done.stdout
 
 
 def units(figure):
@@ -153,10 +154,52 @@ def check_districts(values):
         assert all(before[column] == after[column] for column in columns)
 
 
+def check_estimates(values, estimates, need, count):
+    """Compares a run with estimates, which are in cents, with the same run without them."""
+    with open("parcels.csv", "w") as file:
+        file.write("parcel,class,value,exemptions,estimate\n")
+        for at, (value, cents) in enumerate(zip(values, estimates)):
+            cell = f"{cents // 100}.{cents % 100:02}" if cents else ""
+            file.write(f"P{at},Home,{value},,{cell}\n")
+
+    def report_and_bills(has_estimates):
+        budget = {
+            "town": "Large",
+            "rate_decimals": 4,
+            "round_to": "dollar",
+            "installments": count,
+            "estimates": has_estimates,
+            "classes": [{"name": "Home"}],
+            "funds": [{"name": "F0", "needs": need}, {"name": "F1", "needs": need}],
+        }
+        with open("budget.json", "w") as file:
+            json.dump(budget, file)
+        with open("warnings", "w") as file:
+            return run("rates"), list(csv.reader(run("bills", stderr=file).splitlines()))
+
+    even_report, even_bills = report_and_bills(False)
+    report, bills = report_and_bills(True)
+    assert report == even_report and bills[0] == even_bills[0] and len(bills) == len(values) + 1
+
+    excesses = []
+    for estimate, even, bill in zip(estimates, even_bills[1:], bills[1:]):
+        assert bill[:-count] == even[:-count]
+        total, first, *later = map(units, bill[-count - 1 :])
+        assert first == min(estimate, total) and first + sum(later) == total
+        assert later == sorted(later, reverse=True) and 0 <= later[-1] >= later[0] - 1
+        if estimate > total:
+            excesses.append((bill[0], estimate - total))
+
+    with open("warnings") as file:
+        assert excesses == [(words[3], units(words[5])) for words in map(str.split, file)]
+
+
 random.seed(1)
 homes = [random.randrange(20_000, 900_000) for _ in range(PARCELS)]
 check(homes, [PARCELS * each + 1 for each in (4000, 900, 350, 60, 5)], 4, "cent", [85_000] * 10)
 check_districts(homes)
+check_estimates(homes, [max(random.randrange(-500_00, 3000_00), 0) for _ in homes], PARCELS * 2000, 4)
+check_estimates([TRILLION, "0.01", 1], [TRILLION * 100] * 2 + [1], TRILLION, 365)
 
 for round_to in ("cent", "dollar"):
     check(["0.01"], [TRILLION, TRILLION], 6, round_to, [-TRILLION, -1])
