@@ -149,6 +149,11 @@ fn budget_in(file: BudgetFile) -> Budget {
     every amendment in result.amendments { amendment.fits(result.funds) }
   }
 
+  // It has estimates just if the file says so, and then there's an installment for the balance.
+  claim if succeeds {
+    result.has_estimates == file.estimates and (result.installments > 1 or not file.estimates)
+  }
+
   if file.estimates and file.installments == 1 {
     fail Mistake { message: `"estimates" is true, but the budget has only one installment` }
   }

@@ -35,6 +35,14 @@ expect split(0, 2) == [0, 0]
 // estimate is above the bill, the first is just the bill, or the others would have to be negative.
 pub fn split_after(estimate: Amount, bill: Cents, count: Count) -> List<Cents> {
   require bill >= 0, count > 1
+  claim result.size == count and result.sum() == bill
+  claim result[0] == if estimate <= bill { estimate } else { bill }
+
+  // Nobody is asked for a negative payment, or for a later one that's over a cent above another.
+  claim every payment in result { payment >= 0 }
+  claim every a in result[1..] {
+    every b in result[1..] { a - b <= 1 }
+  }
 
   first = min(Cents(estimate), bill)
   [first] + split(bill - first, count - 1)

@@ -257,6 +257,9 @@ pub fn Plan.bill(self, place: Size, estimate: Amount? = none) -> Bill {
   claim result.installments.size == @installments and result.installments.sum() == result.total
   claim every payment in result.installments { payment >= 0 }
 
+  // The first installment is the estimate that was sent, unless that's more than the parcel owes.
+  claim if estimate is some(sent) { result.installments[0] == min(sent, result.total) }
+
   // Apart from an estimate, no two installments are more than a cent apart.
   spec shares = if estimate is none { result.installments[..] } else { result.installments[1..] }
   claim every a in shares {

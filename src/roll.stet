@@ -14,12 +14,12 @@ pub data Parcel {
   value: Amount,
   exemptions: List<Size> = [],
   districts: List<Size> = [],
-  // Every parcel has one if the budget has estimates, and otherwise none.
-  estimate: Amount? = none,
+  estimate: Amount? = none,  // The first installment, as it was already sent.
 }
 
 // Says that the budget has the parcel's class, exemptions and districts, and that none is there
 // twice. The districts are in order, so parcels that are in the same ones have equal lists.
+// It has an estimate just if the budget has estimates.
 pub spec fn Parcel.fits(self, budget: Budget) -> Bool {
   @class < budget.classes.size
     and (every at in @exemptions {
@@ -27,6 +27,7 @@ pub spec fn Parcel.fits(self, budget: Budget) -> Bool {
     })
     and (every at in @districts { at < budget.districts.size and @districts.count_of(at) == 1 })
     and @districts.is_sorted()
+    and (@estimate is not none) == budget.has_estimates
 }
 
 // Those of these exemptions that count for the fund.
@@ -275,6 +276,7 @@ fn estimate_in(cell: Str) -> Amount {
 }
 
 fn Assessor.assess(edit self, row: Row) -> Parcel {
+  proved require (row.estimate is not none) == @budget.has_estimates
   claim if succeeds { result.fits(@budget) }
 
   // The value, the class, the exemptions and the districts are those that the row names.
@@ -293,6 +295,11 @@ fn Assessor.assess(edit self, row: Row) -> Parcel {
 
   claim if succeeds {
     are_named(result.districts, names_in(row.districts), @budget)
+  }
+
+  // So is the estimate, which is zero if its cell is blank.
+  claim if succeeds and row.estimate is some(cell) {
+    if cell.is_blank() { result.estimate == 0 } else { result.estimate == money.parse_amount(cell) }
   }
 
   @seen.add(row.parcel)

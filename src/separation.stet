@@ -1,5 +1,6 @@
-// Proofs that a district or an exemption doesn't reach beyond its own parcels and funds. They
-// speak of `charge_at` and `exact_bill`, which `Plan.bill` claims to give.
+// Proofs that a district or an exemption doesn't reach beyond its own parcels and funds, nor an
+// estimate beyond the installments. They speak of `charge_at` and `exact_bill`, which `Plan.bill`
+// claims to give.
 import ./budget { Budget, Change, exact_change }
 import ./plan { Plan, same_funds_give_same_levies }
 import ./roll { Parcel, Roll, counted_for }
@@ -111,5 +112,44 @@ proof fn it_is_never_counted(held: [Size], exemption: Size, fund: Size, budget: 
 
   if held.size > 0 {
     it_is_never_counted(held[..held.size - 1], exemption, fund, budget)
+  }
+}
+
+// Either run may have any estimates, or none. Their plans are the same, so the rates and revenue
+// are too, under any amendment.
+pub proof fn an_estimate_changes_only_installments(
+  budget: Budget,
+  roll: Roll,
+  plan: Plan,
+  other_budget: Budget,
+  other_roll: Roll,
+  other_plan: Plan,
+  place: Size,
+) {
+  require is_run(plan, budget, roll), is_run(other_plan, other_budget, other_roll)
+  require budget.installments > 1  // With only one, `estimates` is refused.
+  require other_budget == Budget { ..budget, has_estimates: other_budget.has_estimates }
+  require roll.parcels.size == other_roll.parcels.size, place < roll.parcels.size
+  require every at, parcel in roll.parcels {
+    parcel == Parcel { ..other_roll.parcels[at], estimate: parcel.estimate }
+  }
+
+  claim plan == other_plan
+  claim if plan.bill(place, roll.parcels[place].estimate) returns bill
+      and other_plan.bill(place, other_roll.parcels[place].estimate) returns other {
+    bill.charges == other.charges and bill.total == other.total
+  }
+
+  prove every fund in 0..budget.funds.size { roll.bases[fund] == other_roll.bases[fund] } by {
+    prove every at, parcel in roll.parcels {
+      roll.bases[fund][at] == other_roll.bases[fund][at]
+    } by {
+      prove parcel.exact_reliefs(fund, budget)
+        == other_roll.parcels[at].exact_reliefs(fund, other_budget)
+    }
+  }
+
+  prove every fund in 0..budget.funds.size { plan.funds[fund] == other_plan.funds[fund] } by {
+    same_funds_give_same_levies(plan, other_plan, fund)
   }
 }
