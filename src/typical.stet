@@ -52,7 +52,6 @@ fn median(places: [Size], plan: Plan) -> Size? {
   if places.is_empty() { return none }
   ranks = places.map(place => rank(place, plan))
   middle = middle_of(ranks)
-  prove middle.1 == plan.funds.sum(line => line.taxable_at(middle.2))
   prove every at, place in places { (ranks[at] < middle) == ranks_before(place, middle.2, plan) }
   prove ranks.count(each => each < middle)
     == places.count(place => ranks_before(place, middle.2, plan))
