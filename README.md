@@ -69,6 +69,30 @@ Parcels in exactly the same districts make up an area, which has its own rate an
 properties. The bills give each parcel's area, and its taxable value for each fund. A budget with no
 districts and no `funds` on any exemption prints as in the first example.
 
+## When the first installment was an estimate
+If the town sent the first installment before the rates were set, put `"estimates": true` in the
+budget, and what each parcel was asked for in an `estimate` column of the roll. It's written as a
+value is, and a blank cell counts as 0.00.
+
+The first installment is then the estimate, to the cent, even if charges are rounded to the dollar.
+The others split the rest evenly, and the earliest of them take the odd cents. The rates, the
+charges, the report and the bills' columns stay the same. With three installments:
+
+| Bill | Estimate | Installment 1 | Installment 2 | Installment 3 |
+|-:|-:|-:|-:|-:|
+| 1000.01 | 300 | 300.00 | 350.01 | 350.00 |
+| 1000.01 | | 0.00 | 500.01 | 500.00 |
+| 250.00 | 300 | 250.00 | 0.00 | 0.00 |
+
+No installment is ever negative, so an estimate that's above its bill is cut down to the bill, as in
+the last row. `bills` names each such parcel on standard error, in case a refund is due. That doesn't
+change the exit code.
+
+    The estimate for 2 Main St is $50.00 above its bill, so its first installment is $250.00.
+
+With `estimates`, both commands refuse a budget that has only one installment, a roll whose
+`estimate` column is missing or there twice, and an estimate that isn't from 0 to a trillion.
+
 ## The two files
 The budget is JSON, as in [example/budget.json](example/budget.json). Amounts are dollars, up to a
 trillion each.
@@ -80,6 +104,7 @@ trillion each.
 | `rate_decimals` | How many decimals a rate may have, from 0 to 6 |
 | `round_to` | Each fund's charge on a bill is rounded to the `"cent"` (the default) or `"dollar"` |
 | `installments` | How many payments a bill is split into, from 1 (the default) to 365 |
+| `estimates` | `true` if the first installment is each parcel's `estimate` in the roll, or `false` (the default) |
 | `classes` | Each has a `name`, and may have an `assessed_percent` of value, which is otherwise 100 |
 | `districts` | Optional. Each has a `name` |
 | `exemptions` | Optional. Each has a `name`, and an `amount` or a `percent` off the assessed value. It counts for the `funds` that it lists, or without that key for all |
@@ -87,9 +112,10 @@ trillion each.
 | `amendments` | Optional. Each has a `name`, and `changes` to what the named funds need |
 
 The parcels are UTF-8 CSV, as in [example/parcels.csv](example/parcels.csv), with the columns
-`parcel`, `class`, `value` and `exemptions`, and `districts` if the budget lists any. Other columns
-are ignored. A value may be written as `250000` or `"$250,000.00"`, and semicolons separate a
-parcel's exemptions or districts. A run is refused if some fund has no taxable value at all.
+`parcel`, `class`, `value` and `exemptions`, `districts` if the budget lists any, and `estimate` if
+`estimates` is true. Other columns are ignored. A value may be written as `250000` or
+`"$250,000.00"`, and semicolons separate a parcel's exemptions or districts. A run is refused if
+some fund has no taxable value at all.
 
 ## What's proved, and what's tested
 The proofs are about the figures that the program works out, from the input as it was read. They
@@ -112,7 +138,8 @@ cover every calculation that returns an answer, and rely on the claims of Stet's
 **Bills**
 - Each charge is the tax rounded to the nearest cent or dollar, and is never negative.
 - A fund's revenue is the sum of its charges, and the town's is the sum of every parcel's bill.
-- A bill's installments add up to it. None is negative, and no two are more than a cent apart.
+- A bill's installments add up to it. None is negative, and apart from an estimate, no two are more
+  than a cent apart.
 - A parcel's taxable value for a fund is zero outside the fund's district. Otherwise it follows from
   the value and class that its row names, and those of the row's exemptions that count for the fund,
   with none taken twice. It's never above the parcel's value, and never below zero.
@@ -129,6 +156,13 @@ cover every calculation that returns an answer, and rely on the claims of Stet's
   order: fewer districts first, and then by the budget's order.
 - Among an area's parcels, each class that has any gets one typical parcel. It's the median by bill,
   then by summed taxable values, then by place in the roll.
+
+**Estimates**
+- An estimate changes no rate, no charge and no bill's total, and nor does setting `estimates`.
+- A bill that's split with an estimate has that as its first installment, or the whole bill if
+  that's less. The installments after the first are never more than a cent apart.
+- If the budget sets `estimates`, it has more than one installment, and each parcel has the estimate
+  in its row, or zero for a blank. Otherwise no parcel has one.
 
 **Amendments**
 - Adopting amendments adds each one's changes once, and leaves the others proposed.
@@ -149,16 +183,18 @@ cover every calculation that returns an answer, and rely on the claims of Stet's
 - That the report asks for each area's typical parcels at the run's rates, and keeps them for every
   amendment.
 - That the earliest installments take the odd cents.
+- That each printed bill is split with its own parcel's estimate, and which estimates are warned of.
 - Printing: which layout is used, which figure goes in which cell, which amendment goes under which
   heading, the areas' names, the totals of value and taxable value, the Change and Surplus columns,
   the wording of a shortfall, and the exit code that stands for each outcome.
 
 For those, tests compare all that both commands print, and their exit codes, with a model that tries
 every rate. Its towns are tiny, with three funds, up to three districts, two exemptions that may be
-limited, up to three amendments, any of them adopted, and up to three `--add`s. Other tests draw
-amounts of any size, names with invisible marks around them, and rolls in the ways that programs
-export them. A script checks the built program on 100,000 parcels, with and without districts, and
-on the largest amounts. With five funds and ten amendments, those parcels take about a second.
+limited, estimates or none, up to three amendments, any of them adopted, and up to three `--add`s.
+Other tests draw amounts of any size, names with invisible marks around them, and rolls in the ways
+that programs export them. A script checks the built program on 100,000 parcels, with and without
+districts or estimates, and on the largest amounts. With five funds and ten amendments, those parcels
+take about a second.
 
 **Checked at run time**
 - Outside the search for the rates, an overflow or a bad index stops the program, and never gives a
