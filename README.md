@@ -118,21 +118,22 @@ The parcels are UTF-8 CSV, as in [example/parcels.csv](example/parcels.csv), wit
 some fund has no taxable value at all.
 
 ## What's proved, and what's tested
-The proofs are about the figures that the program works out, from the input as it was read. They
-cover every calculation that returns an answer, and rely on the claims of Stet's own libraries.
+The proofs cover the step from the input, once it has been read, to the rates and bills. Most of the
+reading and all of the printing are only tested, as listed below. A proved rule holds for every run
+that gives an answer, provided that Stet's own libraries do what they claim.
 
 **Rates**
-- A fund's rate raises what it needs from those who pay it or else is at its ceiling, it's never
-  above that ceiling, and no lower printable rate would raise enough. A ceiling allows just the
-  rates that are within it.
+- A fund's rate is the lowest printable one that raises what it needs from those who pay it. If
+  that's above its ceiling, the fund gets the highest printable rate within the ceiling.
 - The budget has each fund that its file lists, with the need, the ceiling and the district that are
   stated there. Each exemption counts for just the funds that are stated there.
-- The run ends as short just when some fund has no rate within its ceiling that would be enough.
-  Otherwise the bills pay for the whole budget. The rate that a short fund is said to need is the
-  lowest that would do.
+- A run counts as short if some fund can't raise enough within its ceiling, and only then. Otherwise
+  the bills pay for the whole budget. The rate that's worked out for a short fund to be paid in full
+  is the lowest that would do.
 - An area's rate is the sum of the rates of the funds that it pays, and the town's is the sum of all
-  the funds' rates. If a parcel has one taxable value for the funds that it pays, its bill is its
-  area's rate on that value, give or take half a cent or dollar for each fund in the budget.
+  the funds' rates.
+- If a parcel has the same taxable value for every fund that it pays, its bill is its area's rate on
+  that value. Rounding moves that by at most half a cent, or half a dollar, per fund in the budget.
 - The search for the rates always ends, and never overflows.
 
 **Bills**
@@ -140,9 +141,9 @@ cover every calculation that returns an answer, and rely on the claims of Stet's
 - A fund's revenue is the sum of its charges, and the town's is the sum of every parcel's bill.
 - A bill's installments add up to it. None is negative, and apart from an estimate, no two are more
   than a cent apart.
-- A parcel's taxable value for a fund is zero outside the fund's district. Otherwise it follows from
-  the value and class that its row names, and those of the row's exemptions that count for the fund,
-  with none taken twice. It's never above the parcel's value, and never below zero.
+- A parcel's taxable value for a fund is its class's percentage of its value, less each of its
+  exemptions that counts for that fund, taken once. Outside the fund's district it's zero. It's
+  never above the parcel's value, and never below zero.
 - With no districts and no limited exemptions, a parcel has the same taxable value for every fund.
 - At the same rates, an exemption never raises a bill. It can raise the rates, as NOTES.md explains.
 
@@ -150,43 +151,44 @@ cover every calculation that returns an answer, and rely on the claims of Stet's
 - A parcel is in just the districts that its row names, and pays nothing toward any other.
 - An amendment that only changes the funds of districts that a parcel isn't in changes none of its
   charges.
-- Whichever parcels have an exemption, a fund that it doesn't count for has the same rate and the
-  same charges.
+- Granting or removing an exemption changes no rate or charge of a fund that it doesn't count for.
 - Each parcel is in one area, along with just those that are in the same districts. The areas are in
   order: fewer districts first, and then by the budget's order.
-- Among an area's parcels, each class that has any gets one typical parcel. It's the median by bill,
-  then by summed taxable values, then by place in the roll.
+- Each class that has parcels in an area gets one typical parcel there, the one with the median
+  bill. Ties go by taxable values summed over the funds, and then by place in the roll.
 
 **Estimates**
 - An estimate changes no rate, no charge and no bill's total, and nor does setting `estimates`.
-- A bill that's split with an estimate has that as its first installment, or the whole bill if
-  that's less. The installments after the first are never more than a cent apart.
+- The first installment is the estimate, or the whole bill if that's less. The installments after
+  the first are never more than a cent apart. That each printed bill uses its own parcel's estimate
+  is only tested.
 - If the budget sets `estimates`, it has more than one installment, and each parcel has the estimate
   in its row, or zero for a blank. Otherwise no parcel has one.
 
 **Amendments**
 - Adopting amendments adds each one's changes once, and leaves the others proposed.
-- Whatever has been adopted already, if an amendment in the file can be adopted, the rates and
-  revenue that are worked out for it are those that adopting it brings on the same roll. The same
-  goes for all of the file's amendments together. An `--add` can't be adopted, but its rates follow
-  the rules above.
-- Each amount in an amendment or an `--add` goes in full to the fund that it names. Either is only
-  accepted if it's possible by itself.
+- The rates and revenue that are worked out for a proposed amendment are those that adopting it
+  brings on the same roll, whatever has been adopted already. The same goes for all of the file's
+  amendments together. An `--add` can't be adopted, but its rates follow the rules above.
+- Each amount in an amendment or an `--add` goes in full to the fund that it names.
+- An amendment is refused if by itself it would take a fund's need below zero or above a trillion.
+  So are a run's `--add`s, taken together.
 - If no fund needs more than before, no rate or bill is higher.
 
 **Only tested**
-- Reading the JSON, the CSV's rows and cells, amounts and options. That includes that valid files
-  are accepted, that each row becomes one parcel, and which names count as the same. It also
-  includes handing on what was read unchanged, such as the budget, its settings and classes, what
-  its exemptions are worth, and the `--adopt`s.
+- Reading the files and options: that valid ones are accepted, that each row becomes one parcel,
+  which column a cell comes from, what a written amount or list means, and which names are the same.
+- That what was read reaches the calculation unchanged, such as the budget's settings, its classes'
+  percentages, what its exemptions are worth, and the `--adopt`s.
 - That a fund is only said to have nothing to tax if that's so, and which fund is named.
 - That the report asks for each area's typical parcels at the run's rates, and keeps them for every
   amendment.
 - That the earliest installments take the odd cents.
-- That each printed bill is split with its own parcel's estimate, and which estimates are warned of.
-- Printing: which layout is used, which figure goes in which cell, which amendment goes under which
-  heading, the areas' names, the totals of value and taxable value, the Change and Surplus columns,
-  the wording of a shortfall, and the exit code that stands for each outcome.
+- That `bills` prints exactly one row for each parcel.
+- The warnings: which funds are named as short, which estimates as too high, and by how much.
+- The totals of value and taxable value, the Change and Surplus columns, and the changes in needs.
+- The rest of the printing: which layout is used, which figure goes in which cell, which amendment
+  goes under which heading, the areas' names, and the exit code that stands for each outcome.
 
 For those, tests compare all that both commands print, and their exit codes, with a model that tries
 every rate. Its towns are tiny, with three funds, up to three districts, two exemptions that may be
