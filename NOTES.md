@@ -1,11 +1,7 @@
 # Notes
 
 ## Open questions about the spec
-- **What if a parcel's estimate is more than its bill?** That happens if it has just become exempt,
-  for example. The first installment can't then be the estimate unless the others are negative, and
-  no installment ever has been (rule 5). So it's the whole bill, the others are 0.00, and `bills`
-  warns of the excess on standard error. Any refund is left to the clerk. The alternatives are to
-  show the excess as a credit in the later installments, or to refuse the run.
+None.
 
 ## Rules that must always hold
 1. A fund's rate raises what the fund needs from those who pay it, unless its ceiling prevents that.
@@ -89,3 +85,5 @@
 - An exemption whose `funds` lists every fund counts as limited, so the output is by area.
 - A district may be named like an area, as in "Town", "Town only" or "A + B", though two rows may
   then have the same label.
+- An estimate that's above its bill is cut down to the bill, and `bills` warns of the excess. There's
+  no credit and no refusal, so any refund is left to the clerk.

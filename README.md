@@ -117,6 +117,11 @@ The parcels are UTF-8 CSV, as in [example/parcels.csv](example/parcels.csv), wit
 `"$250,000.00"`, and semicolons separate a parcel's exemptions or districts. A run is refused if
 some fund has no taxable value at all.
 
+### Mistakes that aren't caught
+- A subtotal row that has a class is billed as a parcel, which makes the rates too low.
+- A roll that's cut short may go unnoticed, so check the report's count of parcels and their worth.
+- A percentage of `0.6` means 0.6%. For 60%, write `60`.
+
 ## What's proved, and what's tested
 The proofs cover the step from the input, once it has been read, to the rates and bills. Most of the
 reading and all of the printing are only tested, as listed below. A proved rule holds for every run
