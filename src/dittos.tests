@@ -45,3 +45,46 @@ test "an address of several lines is accepted, and so is a ditto mark that's quo
   budget = alder_with(`"installments": 3, "estimates": true`)
   expect run_on("bills", budget, parcels) == CommandResult { stdout, stderr }
 }
+
+type RowIndex = Int where 0 <= it < 4
+type ColumnIndex = Int where 0 <= it < 7
+
+// What may be left unseen after a mark.
+table Slip   | text: Str {
+  nothing    | ""
+  spaces     | "  "
+  tab        | "\t"
+  hard_space | "\u{a0}"
+  zero_width | "\u{200b}"
+  direction  | " \u{200e}"
+}
+
+data Ditto { row: RowIndex, column: ColumnIndex, slip: Slip }
+
+// Its first, middle and last columns are ones that the program ignores.
+fn typed_roll(dittos: [Ditto], ending: Str) -> Text {
+  var rows = List<List<Text>>()
+  for row in 0..4 {
+    rows.push(["Ward 1", "P{row}", "Home", "Smith", "1000", "", "Main"])
+  }
+
+  for ditto in dittos { rows[ditto.row][ditto.column] = "\"{ditto.slip.text}" }
+  "ward,parcel,class,owner,value,exemptions,street{ending}"
+    + rows.map(row => row.join(",") + ending).join("")
+}
+
+// Most marks are in pairs, one above the other, since those leave a row with the right cell count.
+test "a roll with ditto marks is refused, wherever they're typed" (
+  pairs: List<(Ditto, RowIndex)>,
+  stray: Ditto?,
+  has_crlf: Bool,
+) with scenarios {
+  var dittos = pairs.flat_map(((ditto, row)) => [ditto, Ditto { ..ditto, row }].list())
+  if stray is some(ditto) { dittos.push(ditto) }
+  run = run_on("bills", alder, typed_roll(dittos, if has_crlf { "\r\n" } else { "\n" }))
+  if dittos.is_empty() {
+    expect run.stdout.lines().map(line => line.cut(',').0) == ["Parcel", "P0", "P1", "P2", "P3"]
+  } else {
+    expect run.exit_code == 2 and run.stdout == ""
+  }
+}
