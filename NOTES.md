@@ -1,7 +1,11 @@
 # Notes
 
 ## Open questions about the spec
-None.
+- **Should a ditto mark with words after it be refused too,** as in `" Jr`? If a later row has a
+  ditto mark in the same column, the rows between them become one cell, and their parcels get no
+  bill, against rule 12. But that cell starts with a word, as a mailing address does, and the owner
+  asked for every such cell to be accepted, so it is. The alternative is to refuse a cell whose
+  lines have as many commas as whole rows would, which could refuse a rare address.
 
 ## Rules that must always hold
 1. A fund's rate raises what the fund needs from those who pay it, unless its ceiling prevents that.
@@ -16,6 +20,7 @@ None.
 9. An exemption changes neither the rate nor any charge of a fund that it doesn't count for.
 10. An estimate changes no rate, no charge and no bill's total.
 11. A parcel's installments after the first are never more than a cent apart.
+12. A ditto mark never takes a parcel out of the bills.
 
 ## Other rules
 - A half always rounds up: in a charge, and to the cent in an assessed value or a percent exemption.
@@ -62,6 +67,8 @@ None.
 - Blank rows in the roll are skipped, even above the header. Every other row needs as many cells as
   the header, and each column that's read may be there once. `districts` is required if the budget
   lists any district, and `estimate` if it sets `estimates`. Each is otherwise ignored.
+- The rule against ditto marks covers the header and blank rows too. Invisible marks count as spaces
+  there, and a line break is an LF or a CR. A mark that has no partner is refused as invalid CSV.
 - Both commands refuse `estimates` with only one installment, or an estimate that couldn't be a value.
 - There's no ceiling but a stated one, so a rate may take more than the whole taxable value.
 - Control characters in a name are printed as U+FFFD. In the bills, a name that a spreadsheet would

@@ -117,9 +117,15 @@ The parcels are UTF-8 CSV, as in [example/parcels.csv](example/parcels.csv), wit
 `"$250,000.00"`, and semicolons separate a parcel's exemptions or districts. A run is refused if
 some fund has no taxable value at all.
 
+Don't type a ditto mark (`"`) in the roll, since CSV takes all that's between two of them for one
+cell. Both commands refuse a cell, in any column, that holds a line break and begins, spaces aside,
+with a comma or a line break. Other cells of several lines, such as mailing addresses, are fine.
+
 ### Mistakes that aren't caught
 - A subtotal row that has a class is billed as a parcel, which makes the rates too low.
 - A roll that's cut short may go unnoticed, so check the report's count of parcels and their worth.
+- A ditto mark with words after it, as in `" Jr`, may pass for the start of a cell of several lines.
+  The rows down to the next mark then get no bills.
 - A percentage of `0.6` means 0.6%. For 60%, write `60`.
 
 ## What's proved, and what's tested

@@ -2,10 +2,10 @@
 import unicode
 import ./mistake { Mistake }
 
+pub fn is_unseen(char: Char) -> Bool { char.is_space() or unicode.is_default_ignorable(char) }
+
 // Drops the outer spaces, and the invisible marks that come with pasted text.
-pub fn trimmed(name: Str) -> Str {
-  unicode.trim_where(name, char => char.is_space() or unicode.is_default_ignorable(char))
-}
+pub fn trimmed(name: Str) -> Str { unicode.trim_where(name, is_unseen) }
 
 // Two names are the same if their keys are.
 pub fn key_of(name: Str) -> Text { unicode.name_key(trimmed(name)) }

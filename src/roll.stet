@@ -1,11 +1,12 @@
 // The town's parcels, read from a CSV file. README.md describes it.
 import csv
+import unicode
 import ./assessment { Relief, exact_taxable }
 import ./budget { Budget }
 import ./levy { Base }
 import ./mistake { Mistake }
 import ./money { Amount, Cents }
-import ./names { Names, key_of, trimmed }
+import ./names { Names, is_unseen, key_of, trimmed }
 
 // `class`, `exemptions` and `districts` are positions in the budget's lists.
 pub data Parcel {
@@ -311,9 +312,24 @@ fn Assessor.assess(edit self, row: Row) -> Parcel {
   Parcel { id: row.parcel, class, value, exemptions, districts, estimate }
 }
 
+fn has_line_break(text: Str) -> Bool { text.has('\n') or text.has('\r') }
+
+// To CSV, a ditto mark (") opens a quoted cell that runs on to the next one. Such a cell starts
+// with whatever ended the mark's own cell, which is a comma or a line break.
+fn is_opened_by_ditto(cell: Str) -> Bool {
+  if not has_line_break(cell) { return false }
+  (lead, rest) = unicode.split_prefix_where(cell, is_unseen)
+  has_line_break(lead) or rest.starts_with(",")
+}
+
 // Spreadsheets leave blank rows, even above the header. This returns false if only those are left.
 fn next_filled_row(edit reader: csv.Reader) -> Bool {
   while reader.next() {
+    if reader.row.any(cell => is_opened_by_ditto(cell)) {
+      message = `a cell seems to be a ditto mark ("), which would hide the rows below it`
+      fail Mistake { message }.at("line {reader.line}")
+    }
+
     if not reader.row.all(cell => cell.is_blank()) { return true }
   }
 

@@ -50,6 +50,19 @@ test "a blank line inside a quoted cell is part of that cell" {
   expect roll.parcels[0].id == "a\n , \nb"
 }
 
+test "a cell of several lines is refused if it starts with a comma or a line break" {
+  cell = each("", " ", "\u{a0}\u{200b}") + each(",\n", ", b\rc", "\n", "\r\nb")
+  ditto = `a cell seems to be a ditto mark ("), which would hide the rows below it`
+  expect refusal("\"a\nb\",Home,1,\n\"c\nd\",Home,1,\"{cell}\"") == "line 4: {ditto}"
+  expect refusal("a,Home,1,\n\"{cell}\"\nb,Home,1,") == "line 3: {ditto}"
+  expect refusal("a,Home,1,,", "parcel,class,value,exemptions,\"{cell}\"") == "line 1: {ditto}"
+}
+
+test "any other cell may have commas and line breaks" {
+  cell = each(",", " , b", "b\n", " b,\n,c", "\"\",\n")
+  expect refusal("a,Home,1,,\"{cell}\"", "parcel,class,value,exemptions,note") == "accepted"
+}
+
 test "a mistake in a row is refused, with its line" {
   expect refusal("a,Home,1,\nA,Home,1,") == `line 3: parcel "A" is listed twice`
   expect refusal(",Home,1,") == "line 2: every parcel needs a name"
@@ -264,6 +277,12 @@ fn Sheet.text(self) -> Text {
   text
 }
 
+// No reader could tell such a cell from the rows between two ditto marks.
+fn could_be_dittos(cell: Str) -> Bool {
+  marks = cell.char_list().filter(char => char is '\n' | '\r' or not is_unseen(char))
+  marks.any(char => char is '\n' | '\r') and marks[0] is ',' | '\n' | '\r'
+}
+
 test "however a roll is exported, each row becomes its parcel" (drawn: Sheet) {
   var sheet = copy drawn
   for at, edit lot in sheet.lots { lot.id = "{lot.id}/{at}".trim() }
@@ -271,6 +290,12 @@ test "however a roll is exported, each row becomes its parcel" (drawn: Sheet) {
   // Each set of these has a different worth.
   exemptions = List.filled_by(6, at => Exemption { name: "E{at}", relief: :amount(2.pow(at)) })
   budget = Budget { ..town, exemptions }
+  has_notes = not sheet.others.is_empty()
+  if sheet.lots.any(lot => could_be_dittos(lot.id) or (has_notes and could_be_dittos(lot.note))) {
+    expect read_parcels(sheet.text(), budget) fails Mistake { .. }
+    return
+  }
+
   parcels = read_parcels(sheet.text(), budget)
   expect parcels.size == sheet.lots.size
   for at, lot in sheet.lots {
