@@ -1,0 +1,11 @@
+// These tests run the real main, to see what becomes of a name between the roll and the bills.
+import server/scenarios { CommandResult }
+import ./alder { alder, refused, run_on }
+
+const header = "parcel,class,value,exemptions\n"
+
+test "a parcel isn't billed again for another gap or an invisible mark in its name" with scenarios {
+  again = each("1  Main St", "1\u{a0}Main St", "1 Ma\u{200b}in St", "1 \u{a0}Ma\u{200b}in St")
+  expect run_on("bills", alder, "{header}1 Main St,Home,100000,\n{again},Home,100000,\n")
+    == refused("line 3: parcel \"{again}\" is listed twice")
+}
