@@ -21,6 +21,8 @@
 10. An estimate changes no rate, no charge and no bill's total.
 11. A parcel's installments after the first are never more than a cent apart.
 12. A ditto mark never takes a parcel out of the bills.
+13. Names that differ only in case, invisible marks, or the kind or length of a gap are never both
+    billed.
 
 ## Other rules
 - A half always rounds up: in a charge, and to the cent in an assessed value or a percent exemption.
@@ -54,9 +56,11 @@
 - An amendment, an `--add` or a set of `--adopt`s that would take a fund's need below zero is
   refused. If it's only impossible along with other amendments, the report says so and goes on.
   An `--add` is judged with the adopted amendments in the budget.
-- Names match whatever their case, and whatever spaces or invisible marks are around them. A blank,
-  repeated or unknown name is refused, and so is an unknown key in the budget. Adopting an amendment
-  twice adopts it once, and two `--add`s for one fund are added together.
+- Names and headings match whatever their case, and whatever spaces are around them. Invisible marks
+  count for nothing, and any run of spaces, of whatever kind, counts as one, so `1 Main St` and
+  `1Main St` still differ. Case is by Unicode's default rules, which don't pair Turkish ı with I.
+- A blank, repeated or unknown name is refused, and so is an unknown key in the budget. Adopting an
+  amendment twice adopts it once, and two `--add`s for one fund are added together.
 - The name of an exemption or a district can't contain a semicolon. An exemption's `funds` can't be
   an empty list.
 - In the roll or an `--add`, an amount whose point or comma may mean the other is refused, such as

@@ -9,3 +9,8 @@ test "a parcel isn't billed again for another gap or an invisible mark in its na
   expect run_on("bills", alder, "{header}1 Main St,Home,100000,\n{again},Home,100000,\n")
     == refused("line 3: parcel \"{again}\" is listed twice")
 }
+
+test "a name with a gap still differs from one without" with scenarios {
+  run = run_on("bills", alder, "{header}1 Main St,Home,100000,\n1Main St,Home,100000,\n")
+  expect run.exit_code == 0 and run.stdout.lines().size == 3
+}

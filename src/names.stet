@@ -1,4 +1,4 @@
-// Finds things by the names that people type, whatever their case or the spaces around them.
+// Finds things by the names that people type, whatever their case, spacing or invisible marks.
 import unicode
 import ./mistake { Mistake }
 
@@ -8,7 +8,21 @@ pub fn is_unseen(char: Char) -> Bool { char.is_space() or unicode.is_default_ign
 pub fn trimmed(name: Str) -> Str { unicode.trim_where(name, is_unseen) }
 
 // Two names are the same if their keys are.
-pub fn key_of(name: Str) -> Text { unicode.name_key(trimmed(name)) }
+pub fn key_of(name: Str) -> Text {
+  // The marks have to go first, since one may stand inside a gap, or between a letter and its
+  // accent.
+  var visible = ""
+  for char in name.chars {
+    if unicode.is_default_ignorable(char) { continue }
+    if not char.is_space() {
+      visible.push_char(char)
+    } else if not visible.ends_with(" ") {
+      visible.push(' ')
+    }
+  }
+
+  unicode.name_key(visible)
+}
 
 // The position of each name in a list. `kind` says what they name, for messages.
 pub type Names {

@@ -78,6 +78,11 @@ test "a zero-width space doesn't hide a repeated or blank parcel" {
   expect refusal("\u{200b},Home,1,") == "line 2: every parcel needs a name"
 }
 
+test "an invisible mark inside a heading, a class or an exemption counts for nothing" {
+  header = "par\u{ad}cel,class,value,exemp\u{200b}tions"
+  expect refusal("a,Ho\u{feff}me,1,Vet\u{200e}eran", header) == "accepted"
+}
+
 test "a comma that splits a value, or a missing column, is refused" {
   expect refusal("a,Home,250,000,")
     == "a row has a different number of cells than the header, on line 2"
