@@ -1,0 +1,62 @@
+// These tests run the real main on rolls that have a column which the budget has no setting for.
+import server/scenarios { CommandResult }
+import ./alder { alder, alder_with, refused, run_on }
+
+const districts_warning =
+  "The roll's districts column is ignored, since the budget has no \"districts\".\n"
+
+const estimate_warning =
+  "The roll's estimate column is ignored, since the budget has no \"estimates\".\n"
+
+test "an estimate that the budget doesn't ask for is warned of" with scenarios {
+  parcels = "parcel,class,value,exemptions,estimate\n1 Main St,Home,100000,,300\n"
+  stdout = """
+    Parcel,Class,Value,Taxable,General tax,Bill,Installment 1,Installment 2,Installment 3
+    1 Main St,Home,100000.00,100000.00,1000.00,1000.00,333.34,333.33,333.33
+
+    """
+  expect run_on("bills", alder_with(`"installments": 3`), parcels)
+    == CommandResult { stdout, stderr: estimate_warning }
+}
+
+test "so is a district" with scenarios {
+  parcels = """
+    parcel,class,value,exemptions,districts
+    1 Main St,Home,150000,,Village
+    7 Far Ln,Home,50000,,
+    """
+  stdout = """
+    Alder
+    2 parcels worth $200,000.00, of which $200,000.00 is taxable.
+    Rates are per $1,000 of taxable value, and charges are rounded to the cent.
+
+    Fund     Rate      Needs     Raises  Surplus
+    General  5.00  $1,000.00  $1,000.00    $0.00
+    Total    5.00  $1,000.00  $1,000.00    $0.00
+
+    Typical property  Parcel         Value     Taxable     Bill
+    Home              7 Far Ln  $50,000.00  $50,000.00  $250.00
+
+    """
+  expect run_on("rates", alder, parcels) == CommandResult { stdout, stderr: districts_warning }
+}
+
+test "each warning comes once, for any cell under any such heading that isn't blank"
+    with scenarios {
+  header = "parcel,class,value,exemptions, ESTIMATE,Districts,estimate,districts\n"
+  (cells, stderr) = each<(Str, Text)>(
+    (" ,\u{a0},\u{200e},\"\"", ""),
+    (",,0,", estimate_warning),
+    (",,,Village", districts_warning),
+    ("not sent,A,2,B", districts_warning + estimate_warning),
+  )
+  parcels = "{header}a,Home,1,,,,,\nb,Home,1,,{cells}\nc,Home,1,,{cells}\nd,Home,1,,,,,"
+  run = run_on(each("rates", "bills"), alder, parcels)
+  expect run.exit_code == 0 and run.stderr == stderr
+}
+
+test "a run that's refused has no warning" with scenarios {
+  parcels = "parcel,class,value,exemptions,districts,estimate\na,Home,0,,Village,300\n"
+  expect run_on(each("rates", "bills"), alder, parcels)
+    == refused(`no parcel has any taxable value for fund "General"`)
+}
