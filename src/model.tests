@@ -55,6 +55,9 @@ pub data Town {
   motions: Motions,
   split: Split = Split {},
   has_estimates: Bool = false,
+  // The budget leaves each of these keys out, if it would only say `[]` or `false`.
+  omits_districts: Bool = false,
+  omits_estimates: Bool = false,
 }
 
 // This parcel is in every town and district, so that a rate is found soon.
@@ -195,6 +198,10 @@ fn funds_key(scope: Scope?) -> Text {
   ", \"funds\": [{names.join(",")}]"
 }
 
+fn Town.has_districts_key(self) -> Bool { @split.district_count > 0 or not @omits_districts }
+
+fn Town.has_estimates_key(self) -> Bool { @has_estimates or not @omits_estimates }
+
 pub fn Town.budget_file(self) -> Text {
   var funds = List<Text>(), amendments = List<Text>()
   for at, account in @accounts {
@@ -209,13 +216,15 @@ pub fn Town.budget_file(self) -> Text {
 
   districts = district_names[..@split.district_count].map(name => "\{\"name\": \"{name}\"}")
   for at, motion in @motions { amendments.push(@amendment_entry(at, motion)) }
+  districts_key = if @has_districts_key() { "\"districts\": [{districts.join(",")}]," } else { "" }
+  estimates_key = if @has_estimates_key() { "\"estimates\": {@has_estimates}," } else { "" }
 
   """
     \{"town": "Model", "rate_per": {@per()}, "rate_decimals": {@decimals},
     "round_to": "{if @rounds_to_dollar { "dollar" } else { "cent" }}",
-    "installments": {@installments}, "estimates": {@has_estimates},
+    "installments": {@installments}, {estimates_key}
     "classes": [\{"name": "Home"}, \{"name": "Farm", "assessed_percent": 62.5}],
-    "districts": [{districts.join(",")}],
+    {districts_key}
     "exemptions": [
       \{"name": "Homestead", "amount": 25{funds_key(@split.homestead)}},
       \{"name": "Veteran", "percent": 15{funds_key(@split.veteran)}}
@@ -244,7 +253,9 @@ pub fn Town.parcels_file(self) -> Text {
   for at, lot in @all_lots() {
     homestead = if lot.has_homestead { "Homestead" } else { "" }
     veteran = if lot.is_veteran { "Veteran" } else { "" }
-    listed = [2, 0, 1].filter(district => district < @split.district_count and lot.is_in[district])
+    // Without districts in the budget, the roll may still name any, but for the town hall.
+    count = if @split.district_count == 0 and at < @lots.size { 3 } else { @split.district_count }
+    listed = [2, 0, 1].filter(district => district < count and lot.is_in[district])
     districts = listed.map(district => district_names[district]).join(";")
     estimate = if lot.estimate is some(cents) { hundredths(cents) } else { "" }
     text += "P{at},{lot.class()},{hundredths(lot.value)},{homestead};{veteran},{districts},"
@@ -357,6 +368,19 @@ fn Town.shortfalls(self, funds: [Row]) -> Text {
     needed = @rate(at, fund.need, none)
     text += "{fund.name} is {dollars(fund.need - fund.raised)} short: it needs a rate of "
     text += "{@rate_text(needed)}, and its ceiling allows {@rate_text(fund.rate)}.\n"
+  }
+
+  text
+}
+
+fn Town.forgotten(self) -> Text {
+  var text = ""
+  if not @has_districts_key() and @lots.any(lot => lot.is_in != [false; 3]) {
+    text += "The roll's districts column is ignored, since the budget has no \"districts\".\n"
+  }
+
+  if not @has_estimates_key() and @lots.any(lot => lot.estimate is not none) {
+    text += "The roll's estimate column is ignored, since the budget has no \"estimates\".\n"
   }
 
   text
@@ -558,12 +582,12 @@ pub fn Town.rates_command(self, questions: [Question]) -> CommandResult {
   if @budget_refusal() is some(refused) { return refused }
   if refusal("--add", plus_each(@needs(), asked_for(questions))) is some(refused) { return refused }
   funds = @fund_rows(@needs())
-  CommandResult { exit_code: exit_code(funds), stdout: @report(funds, questions) }
+  CommandResult { exit_code: exit_code(funds), stdout: @report(funds, questions), stderr: @forgotten() }
 }
 
 pub fn Town.bills_command(self) -> CommandResult {
   if @budget_refusal() is some(refused) { return refused }
   funds = @fund_rows(@needs())
-  stderr = @shortfalls(funds) + @excesses(funds)
+  stderr = @forgotten() + @shortfalls(funds) + @excesses(funds)
   CommandResult { exit_code: exit_code(funds), stdout: @bills(funds), stderr }
 }
