@@ -71,6 +71,8 @@
 - Blank rows in the roll are skipped, even above the header. Every other row needs as many cells as
   the header, and each column that's read may be there once. `districts` is required if the budget
   lists any district, and `estimate` if it sets `estimates`. Each is otherwise ignored.
+- The warning of an ignored column comes once the output has been written, so a run whose output is
+  lost has none. A cell of only spaces or invisible marks is blank for it, and a 0 isn't.
 - The rule against ditto marks covers the header and blank rows too. Invisible marks count as spaces
   there, and a line break is an LF or a CR. A mark that has no partner is refused as invalid CSV.
 - Both commands refuse `estimates` with only one installment, or an estimate that couldn't be a value.

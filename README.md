@@ -117,6 +117,14 @@ The parcels are UTF-8 CSV, as in [example/parcels.csv](example/parcels.csv), wit
 `"$250,000.00"`, and semicolons separate a parcel's exemptions or districts. A run is refused if
 some fund has no taxable value at all.
 
+If the budget leaves out `districts` or `estimates`, but that column of the roll has a cell that
+isn't blank, both commands say so on standard error, before any other warning. The output and the
+exit code are the same. If the column is meant to be ignored, write `"districts": []` or
+`"estimates": false`. A run that's refused has no such warning.
+
+    The roll's districts column is ignored, since the budget has no "districts".
+    The roll's estimate column is ignored, since the budget has no "estimates".
+
 Don't type a ditto mark (`"`) in the roll, since CSV takes all that's between two of them for one
 cell. Both commands refuse a cell, in any column, that holds a line break and begins, spaces aside,
 with a comma or a line break. Other cells of several lines, such as mailing addresses, are fine.

@@ -2,7 +2,7 @@
 import json { Json }
 import ./assessment { Percent, Relief }
 import ./billing { Decimals, Rate, Rounding, Rules }
-import ./budget { Amendment, Budget, Change, Class, Exemption, Fund, amend }
+import ./budget { Amendment, Budget, Change, Class, Exemption, Fund, OptionalKey, amend }
 import ./installments
 import ./mistake { Mistake }
 import ./names { Names, key_of }
@@ -23,18 +23,27 @@ data ExemptionEntry { name: ListedName, amount: Dollars?, percent: Percent?, fun
 data FundEntry { name: Text, needs: Dollars, ceiling: Ceiling?, district: Text? }
 data AmendmentEntry { name: Text, changes: Map<Text, TwoPlaces> }
 
-data BudgetFile is Json {
+data BudgetFile {
   town: Text,
   rate_per: billing.Per = 1000,
   rate_decimals: Decimals,
   round_to: Rounding = :cent,
   installments: installments.Count = 1,
-  estimates: Bool = false,
+  estimates: Bool?,
   classes: List<ClassEntry>,
-  districts: List<DistrictEntry> = [],
+  districts: List<DistrictEntry>?,
   exemptions: List<ExemptionEntry> = [],
   funds: FundEntries,
   amendments: List<AmendmentEntry> = [],
+}
+
+BudgetFile is Json { null_is_none = false }
+
+fn BudgetFile.omits(self, key: OptionalKey) -> Bool {
+  match key {
+    :districts => @districts is none
+    :estimates => @estimates is none
+  }
 }
 
 // A ceiling may be stated with more decimals than a rate can have.
@@ -151,20 +160,22 @@ fn budget_in(file: BudgetFile) -> Budget {
 
   // It has estimates just if the file says so, and then there's an installment for the balance.
   claim if succeeds {
-    result.has_estimates == file.estimates and (result.installments > 1 or not file.estimates)
+    result.has_estimates == (file.estimates == true)
+      and (result.installments > 1 or not result.has_estimates)
   }
 
-  if file.estimates and file.installments == 1 {
+  has_estimates = file.estimates else false
+  if has_estimates and file.installments == 1 {
     fail Mistake { message: `"estimates" is true, but the budget has only one installment` }
   }
 
-  districts: List<Text> = file.districts.map(entry => entry.name)
+  districts: List<Text> = (file.districts else []).map(entry => entry.name)
   district_names = Names.of("district", districts)
   var budget = Budget {
     town: file.town,
     rules: Rules { per: file.rate_per, decimals: file.rate_decimals, rounding: file.round_to },
     installments: file.installments,
-    has_estimates: file.estimates,
+    has_estimates,
     classes: file.classes.map(entry => Class {
       name: entry.name,
       assessed_at: entry.assessed_percent,
@@ -172,6 +183,7 @@ fn budget_in(file: BudgetFile) -> Budget {
     districts,
     exemptions: [],
     funds: file.funds.map(entry => entry.fund(file.rate_decimals, districts, district_names)),
+    omitted: OptionalKey.all.filter(key => file.omits(key)),
   }
 
   fund_names = budget.fund_names()

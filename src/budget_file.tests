@@ -34,6 +34,7 @@ test "every part of a budget is read" {
         changes: [Change { fund: 1, cents: 80_00 }, Change { fund: 0, cents: -50 }],
       },
     ],
+    omitted: [:districts, :estimates],
   }
 }
 
@@ -55,6 +56,11 @@ test "a budget may have estimates, if there's a later installment to collect the
     == `"estimates" is true, but the budget has only one installment`
   expect refusal(`ments": 4`, `ments": 4, "estimates": ` + each(`"true"`, "1"))
     .starts_with(`"estimates": `)
+}
+
+test "districts and estimates may be left out, but can't be null" {
+  key = each("districts", "estimates")
+  expect refusal(`"installments": 4`, "\"{key}\": null") == "\"{key}\": is null"
 }
 
 test "a bad number or a misspelled key is refused, with its place" {

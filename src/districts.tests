@@ -213,10 +213,14 @@ test "the bills give each parcel's area, and its taxable value for each fund" wi
 }
 
 test "a budget with no districts ignores that column, and keeps one taxable value" with scenarios {
+  (districts, stderr) = each<(Str, Text)>(
+    ("", "The roll's districts column is ignored, since the budget has no \"districts\".\n"),
+    (`"districts": [],`, ""),
+  )
   budget = """
     \{
       "town": "Mill Brook", "rate_decimals": 2, "classes": [\{"name": "Residential"}],
-      {each("", `"districts": [],`)} "funds": [\{"name": "General", "needs": 3000}]
+      {districts} "funds": [\{"name": "General", "needs": 3000}]
     }
     """
   stdout = """
@@ -226,7 +230,7 @@ test "a budget with no districts ignores that column, and keeps one taxable valu
     C,Residential,300000.00,300000.00,1500.00,1500.00,1500.00
 
     """
-  expect_run("bills", budget, mill_brook_parcels, CommandResult { stdout })
+  expect_run("bills", budget, mill_brook_parcels, CommandResult { stdout, stderr })
 }
 
 test "no name runs as a formula in a row whose area has several districts" with scenarios {

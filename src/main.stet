@@ -61,6 +61,10 @@ fn load_roll(inputs: Inputs, budget: Budget) -> Roll {
   read_roll(text, budget) catch e { fail e.at(inputs.parcels.text()) }
 }
 
+fn warn(lines: Str) {
+  if not lines.is_empty() { io.print_error(lines.trim_end()) }
+}
+
 fn print_rates(inputs: Inputs, floor: Floor) -> Plan {
   var budget = load_budget(inputs)
   if not floor.add.is_empty() {
@@ -71,6 +75,7 @@ fn print_rates(inputs: Inputs, floor: Floor) -> Plan {
   roll = load_roll(inputs, budget)
   plan = Plan.new(budget, roll)
   io.with_stdout(print => print(report.hearing_report(budget, roll, plan)))
+  warn(report.ignored_columns(roll))
   plan
 }
 
@@ -79,8 +84,7 @@ fn print_bills(inputs: Inputs) -> Plan {
   roll = load_roll(inputs, budget)
   plan = Plan.new(budget, roll)
   io.with_stdout(print => bills_csv.write_bills(budget, roll, plan, print))
-  warnings = report.shortfalls(plan) + report.excess_estimates(roll, plan)
-  if not warnings.is_empty() { io.print_error(warnings.trim_end()) }
+  warn(report.ignored_columns(roll) + report.shortfalls(plan) + report.excess_estimates(roll, plan))
   plan
 }
 

@@ -253,6 +253,7 @@ pub fn Town.parcels_file(self) -> Text {
   for at, lot in @all_lots() {
     homestead = if lot.has_homestead { "Homestead" } else { "" }
     veteran = if lot.is_veteran { "Veteran" } else { "" }
+
     // Without districts in the budget, the roll may still name any, but for the town hall.
     count = if @split.district_count == 0 and at < @lots.size { 3 } else { @split.district_count }
     listed = [2, 0, 1].filter(district => district < count and lot.is_in[district])
@@ -582,7 +583,11 @@ pub fn Town.rates_command(self, questions: [Question]) -> CommandResult {
   if @budget_refusal() is some(refused) { return refused }
   if refusal("--add", plus_each(@needs(), asked_for(questions))) is some(refused) { return refused }
   funds = @fund_rows(@needs())
-  CommandResult { exit_code: exit_code(funds), stdout: @report(funds, questions), stderr: @forgotten() }
+  CommandResult {
+    exit_code: exit_code(funds),
+    stdout: @report(funds, questions),
+    stderr: @forgotten(),
+  }
 }
 
 pub fn Town.bills_command(self) -> CommandResult {

@@ -2,7 +2,7 @@
 import csv
 import unicode
 import ./assessment { Relief, exact_taxable }
-import ./budget { Budget }
+import ./budget { Budget, OptionalKey }
 import ./levy { Base }
 import ./mistake { Mistake }
 import ./money { Amount, Cents }
@@ -93,6 +93,8 @@ pub proof fn an_exemption_never_adds_taxable_value(
 pub type Roll {
   pub readonly parcels: List<Parcel>,
   pub readonly bases: List<Frozen<Base>>,  // One for each fund, in the budget's order.
+  // The budget omits these, but their columns are filled.
+  pub readonly forgotten: List<OptionalKey>,
 }
   claim every base in @bases { base.size == @parcels.size }
 
@@ -130,7 +132,7 @@ fn first_taxed_alike(fund: Size, budget: Budget) -> Size {
 }
 
 // Fails if some fund has nothing to tax.
-pub fn Roll.new(take parcels: List<Parcel>, budget: Budget) -> Roll {
+pub fn Roll.new(take parcels: List<Parcel>, budget: Budget, forgotten: [OptionalKey] = []) -> Roll {
   claim if succeeds {
     result.parcels == old parcels and result.is_assessed_by(budget)
   }
@@ -151,7 +153,7 @@ pub fn Roll.new(take parcels: List<Parcel>, budget: Budget) -> Roll {
     bases.push(if first < fund { bases[first] } else { Frozen.of(base_for(fund, parcels, budget)) })
   }
 
-  Roll { parcels, bases }
+  Roll { parcels, bases, forgotten }
 }
 
 // A parcel's one taxable value, if the budget is uniform.
@@ -187,6 +189,7 @@ type Columns {
   exemptions: Size,
   districts: Size?,
   estimate: Size?,
+  ignored: List<(OptionalKey, Size)>,  // Those that are ignored only because a key is omitted.
 }
 
 fn column_named(name: Str, keys: [Text]) -> Size {
@@ -202,6 +205,13 @@ fn column_named(name: Str, keys: [Text]) -> Size {
 // them. So are the districts and estimate columns, but only if the budget has those.
 fn Columns.new(headings: [Text], budget: Budget) -> Columns {
   keys = headings.map(heading => key_of(heading))
+  var ignored = List<(OptionalKey, Size)>()
+  for column, heading in keys {
+    if budget.omitted.first_where(key => key.column == heading) is some(key) {
+      ignored.push((key, column))
+    }
+  }
+
   Columns {
     count: headings.size,
     parcel: column_named("parcel", keys),
@@ -210,6 +220,7 @@ fn Columns.new(headings: [Text], budget: Budget) -> Columns {
     exemptions: column_named("exemptions", keys),
     districts: if budget.districts.is_empty() { none } else { column_named("districts", keys) },
     estimate: if budget.has_estimates { column_named("estimate", keys) } else { none },
+    ignored,
   }
 }
 
@@ -336,14 +347,15 @@ fn next_filled_row(edit reader: csv.Reader) -> Bool {
   false
 }
 
-fn read_parcels(text: Str, budget: Budget) -> List<Parcel> {
+// Also returns the keys that the budget seems to have forgotten.
+fn read_parcels(text: Str, budget: Budget) -> (List<Parcel>, List<OptionalKey>) {
   claim if succeeds {
-    every parcel in result { parcel.fits(budget) }
+    every parcel in result.0 { parcel.fits(budget) }
   }
 
-  var assessor = Assessor.new(budget), parcels = List<Parcel>()
+  var assessor = Assessor.new(budget), parcels = List<Parcel>(), filled = List<OptionalKey>()
   var reader = csv.reader(text.trim_end(), ',')  // It would refuse a last line that ends in a CR.
-  if not next_filled_row(edit reader) { return parcels }
+  if not next_filled_row(edit reader) { return (parcels, []) }
   columns = Columns.new(reader.row, budget) catch e { fail e.at("line {reader.line}") }
   while next_filled_row(edit reader) {
     cells = reader.row
@@ -363,9 +375,12 @@ fn read_parcels(text: Str, budget: Budget) -> List<Parcel> {
     }
 
     parcels.push(assessor.assess(row) catch e { fail e.at("line {reader.line}") })
+    for (key, column) in columns.ignored {
+      if not trimmed(cells[column]).is_empty() { filled.push_unique(key) }
+    }
   }
 
-  parcels
+  (parcels, budget.omitted.filter(key => filled.has(key)))
 }
 
 pub fn read_roll(text: Str, budget: Budget) -> Roll {
@@ -373,12 +388,12 @@ pub fn read_roll(text: Str, budget: Budget) -> Roll {
     result.is_assessed_by(budget) and every parcel in result.parcels { parcel.fits(budget) }
   }
 
-  parcels = read_parcels(text, budget) catch e {
+  (parcels, forgotten) = read_parcels(text, budget) catch e {
     fail match e {
       Mistake(mistake) => mistake
       csv.ParseError(error) => Mistake { message: "{error}" }
     }
   }
 
-  Roll.new(parcels, budget)
+  Roll.new(parcels, budget, forgotten)
 }

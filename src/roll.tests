@@ -301,7 +301,7 @@ test "however a roll is exported, each row becomes its parcel" (drawn: Sheet) {
     return
   }
 
-  parcels = read_parcels(sheet.text(), budget)
+  (parcels, _) = read_parcels(sheet.text(), budget)
   expect parcels.size == sheet.lots.size
   for at, lot in sheet.lots {
     var taxable: Int = if lot.is_farm { (lot.value + 1) / 2 } else { lot.value }
