@@ -14,3 +14,22 @@ test "a name with a gap still differs from one without" with scenarios {
   run = run_on("bills", alder, "{header}1 Main St,Home,100000,\n1Main St,Home,100000,\n")
   expect run.exit_code == 0 and run.stdout.lines().size == 3
 }
+
+test "nothing is put inside a name, and only the cells that need quotes get them" with scenarios {
+  parcels = """
+    parcel,class,value,exemptions
+    "Lots 4-1,-2,-3",Home,100000,
+    "Rte 9,@Mill Rd",Home,60000,
+    2 Main St,Home,40000,
+    Lots 4-A;-B,Home,0,
+    """
+  stdout = """
+    Parcel,Class,Value,Taxable,"Fire,+EMS tax",Bill,Installment 1
+    "Lots 4-1,-2,-3",Home,100000.00,100000.00,500.00,500.00,500.00
+    "Rte 9,@Mill Rd",Home,60000.00,60000.00,300.00,300.00,300.00
+    2 Main St,Home,40000.00,40000.00,200.00,200.00,200.00
+    Lots 4-A;-B,Home,0.00,0.00,0.00,0.00,0.00
+
+    """
+  expect run_on("bills", alder.replace("General", "Fire,+EMS"), parcels) == CommandResult { stdout }
+}
