@@ -1,6 +1,7 @@
 // These tests run the real main, to see what becomes of a name between the roll and the bills.
+import json
 import server/scenarios { CommandResult }
-import ./alder { alder, refused, run_on }
+import ./alder { alder, alder_with, refused, run_on }
 
 const header = "parcel,class,value,exemptions\n"
 
@@ -32,4 +33,53 @@ test "nothing is put inside a name, and only the cells that need quotes get them
 
     """
   expect run_on("bills", alder.replace("General", "Fire,+EMS"), parcels) == CommandResult { stdout }
+}
+
+table Piece | text: Str {
+  letter    | "A"
+  digit     | "4"
+  minus     | "-"
+  plus      | "+"
+  equals    | "="
+  at        | "@"
+  comma     | ","
+  semicolon | ";"
+  quote     | "\""
+  tick      | "'"
+  space     | " "
+  accent    | "é"
+  escape    | "\u{1b}"
+}
+
+// The last letter keeps it from being blank, or a number such as -4, which is no formula.
+fn name_of(pieces: [Piece]) -> Text { pieces.map(piece => piece.text).join("").trim() + "z" }
+
+fn quoted(cell: Str) -> Text { "\"{cell.replace(`"`, `""`)}\"" }
+
+// A name that already has a ' before a formula gets another, so that an import can always drop one.
+fn cell_for(name: Str) -> Text {
+  is_formula = name.trim_start_chars("'").get(0) is some('=' | '+' | '-' | '@')
+  cell = (if is_formula { "'" } else { "" }) + name.replace("\u{1b}", "\u{fffd}")
+  if cell.has(',') or cell.has('"') { quoted(cell) } else { cell }
+}
+
+test "every name is in the bills as it was given, but for a ' before a formula" (
+  drawn: [List<Piece>; 4],
+) with scenarios {
+  parcel = name_of(drawn[0])
+  class = name_of(drawn[1])
+  fund = name_of(drawn[2])
+  district = name_of(drawn[3].filter(piece => piece != :semicolon))
+  budget = alder_with(`"districts": [{"name": "Village"}, {"name": "North"}]`)
+    .replace(`"Home"`, json.quote(class))
+    .replace(`"General"`, json.quote(fund))
+    .replace(`"Village"`, json.quote(district))
+  parcels = "parcel,class,value,exemptions,districts\n"
+    + "{quoted(parcel)},{quoted(class)},1000,,{quoted("{district};North")}"
+  stdout = """
+    Parcel,Class,Area,Value,{cell_for("{fund} taxable")},{cell_for("{fund} tax")},Bill,Installment 1
+    {cell_for(parcel)},{cell_for(class)},{cell_for("{district} + North")},1000.00,1000.00,1000.00,1000.00,1000.00
+
+    """
+  expect run_on("bills", budget, parcels) == CommandResult { stdout }
 }
