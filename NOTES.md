@@ -23,6 +23,8 @@
 12. A ditto mark never takes a parcel out of the bills.
 13. Names that differ only in case, invisible marks, or the kind or length of a gap are never both
     billed.
+14. A name read back from the bills is the roll's, apart from what was around it, U+FFFD for a
+    control character, and a leading `'`.
 
 ## Other rules
 - A half always rounds up: in a charge, and to the cent in an assessed value or a percent exemption.
@@ -78,7 +80,8 @@
 - Both commands refuse `estimates` with only one installment, or an estimate that couldn't be a value.
 - There's no ceiling but a stated one, so a rate may take more than the whole taxable value.
 - Control characters in a name are printed as U+FFFD. In the bills, a name that a spreadsheet would
-  run as a formula gets a `'` before it.
+  run as a formula gets a `'` before it. A signed number such as `-5` doesn't. A name such as `'=A1`
+  gets a second one.
 
 ### Decided by the owner
 - Each fund has its own rate. Its line on a bill is rounded by itself, so every cent of a bill

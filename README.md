@@ -35,6 +35,10 @@ Both commands take `--adopt`. It can be repeated, and so can `--add`, where `Lib
 The exit code is 0 if every fund is paid for, 1 if a ceiling leaves one short, 2 for a mistake in
 the input, and 3 if the output couldn't be written. A pipe that's closed early gives 141.
 
+A spreadsheet must open the bills as comma-separated. A name that starts like a formula gets a `'`
+in front, but nothing is put inside a name, so splitting at a semicolon or another sign could make a
+formula of part of one. Only a cell that needs quotes has them.
+
 ## Districts, and exemptions for only some funds
 In [example/districts.json](example/districts.json), only the village pays for its streetlights, and
 a veteran's exemption counts for the town but not the school. These are parts of it:

@@ -6,7 +6,20 @@ import ./areas { area_name }
 import ./budget { Budget }
 import ./money { plain }
 import ./plan { Plan }
-import ./roll { Parcel, Roll }
+import ./roll { Roll }
+
+// The writer for people knows what a spreadsheet would run. But it also puts a ' inside some cells,
+// so it can't write the bills, and is only asked whether it would add one in front.
+fn starts_like_formula(cell: Str) -> Bool {
+  var writer = csv.Writer.for_people(',')
+  writer.write_cell(cell.trim_start_chars("'"))  // Otherwise =A1 and '=A1 would be printed alike.
+  writer.take_text().trim_prefix(`"`).starts_with("'")
+}
+
+fn name_cell(name: Str) -> Text {
+  cell = replace_control_chars(name)
+  if starts_like_formula(cell) { "'{cell}" } else { cell }
+}
 
 fn write_header(edit writer: csv.Writer, plan: Plan, is_uniform: Bool) {
   for heading in ["Parcel", "Class"] { writer.write_cell(heading) }
@@ -14,9 +27,8 @@ fn write_header(edit writer: csv.Writer, plan: Plan, is_uniform: Bool) {
   writer.write_cell("Value")
   if is_uniform { writer.write_cell("Taxable") }
   for line in plan.funds {
-    name = replace_control_chars(line.fund.name)
-    if not is_uniform { writer.write_cell("{name} taxable") }
-    writer.write_cell("{name} tax")
+    if not is_uniform { writer.write_cell(name_cell("{line.fund.name} taxable")) }
+    writer.write_cell(name_cell("{line.fund.name} tax"))
   }
 
   writer.write_cell("Bill")
@@ -28,10 +40,10 @@ fn write_bill(edit writer: csv.Writer, budget: Budget, roll: Roll, plan: Plan, p
   is_uniform = budget.is_uniform()
   parcel = roll.parcels[place]
   bill = plan.bill(place, parcel.estimate)
-  writer.write_cell(replace_control_chars(parcel.id))
-  writer.write_cell(replace_control_chars(budget.classes[parcel.class].name))
+  writer.write_cell(name_cell(parcel.id))
+  writer.write_cell(name_cell(budget.classes[parcel.class].name))
   if not is_uniform {
-    writer.write_cell(replace_control_chars(area_name(parcel.districts, budget)))
+    writer.write_cell(name_cell(area_name(parcel.districts, budget)))
   }
 
   writer.write_cell(plain(parcel.value))
@@ -46,27 +58,13 @@ fn write_bill(edit writer: csv.Writer, budget: Budget, roll: Roll, plan: Plan, p
   writer.end_row()
 }
 
-fn spreadsheet_writer() -> csv.Writer { csv.Writer.for_people(',', line_ending: :lf) }
-
-// Says that a spreadsheet needs no quote or mark on any of the names in this parcel's row.
-fn has_harmless_names(parcel: Parcel, budget: Budget) -> Bool {
-  var names: List<Text> = [parcel.id, budget.classes[parcel.class].name]
-  for district in parcel.districts { names.push(budget.districts[district]) }
-  var writer = spreadsheet_writer()
-  for name in names { writer.write_cell(name) }
-  writer.take_text() == "{names.join(",")}\n"
-}
-
 pub fn write_bills(budget: Budget, roll: Roll, plan: Plan, print: fn([u8]) fails io.Error) {
   proved require plan.is_for(budget, roll)
 
-  var careful = spreadsheet_writer(), verbatim = csv.Writer.for_programs(',', line_ending: :lf)
-  write_header(edit careful, plan, budget.is_uniform())
-  print(careful.take_text())
-  for place, parcel in roll.parcels {
-    // The careful writer would take the " + " in an area's name for a risk, and quote the row.
-    is_verbatim = parcel.districts.size > 1 and has_harmless_names(parcel, budget)
-    edit writer = if is_verbatim { verbatim } else { careful }
+  var writer = csv.Writer.for_programs(',', line_ending: :lf)
+  write_header(edit writer, plan, budget.is_uniform())
+  print(writer.take_text())
+  for place in 0..roll.parcels.size {
     write_bill(edit writer, budget, roll, plan, place)
     print(writer.take_text())
   }

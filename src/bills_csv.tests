@@ -56,7 +56,7 @@ fn name_of(pieces: [Piece]) -> Text { pieces.map(piece => piece.text).join("").t
 
 fn quoted(cell: Str) -> Text { "\"{cell.replace(`"`, `""`)}\"" }
 
-// A name that already has a ' before a formula gets another, so that an import can always drop one.
+// A name that already has a ' before a formula gets another, so that it stays a different name.
 fn cell_for(name: Str) -> Text {
   is_formula = name.trim_start_chars("'").get(0) is some('=' | '+' | '-' | '@')
   cell = (if is_formula { "'" } else { "" }) + name.replace("\u{1b}", "\u{fffd}")
@@ -82,4 +82,16 @@ test "every name is in the bills as it was given, but for a ' before a formula" 
 
     """
   expect run_on("bills", budget, parcels) == CommandResult { stdout }
+}
+
+test "a number is no formula, but a sum is, and so is a full-width sign" with scenarios {
+  (name, cell) = each(
+    ("-5", "-5"),
+    ("+1.5", "+1.5"),
+    ("'49 Elm", "'49 Elm"),
+    ("-4-1", "'-4-1"),
+    ("＝A1", "'＝A1"),
+  )
+  expect run_on("bills", alder, "{header}{name},Home,1000,").stdout.lines()[1]
+    == "{cell},Home,1000.00,1000.00,1000.00,1000.00,1000.00"
 }
