@@ -95,3 +95,28 @@ test "a number is no formula, but a sum is, and so is a full-width sign" with sc
   expect run_on("bills", alder, "{header}{name},Home,1000,").stdout.lines()[1]
     == "{cell},Home,1000.00,1000.00,1000.00,1000.00,1000.00"
 }
+
+test "what was pasted around a parcel's name is dropped, and a class matches as a parcel does"
+    with scenarios {
+  parcels = """
+    parcel,class,value,exemptions
+    \u{200e}12 Main,Mobile  home,100000,
+    13 Main\u{a0},Mobile\u{a0}home,50000,
+    \u{feff}14 Main,Mobile home,30000,
+    14Main,Mo\u{200b}bile home,20000,
+    """
+  stdout = """
+    Parcel,Class,Value,Taxable,General tax,Bill,Installment 1
+    12 Main,Mobile home,100000.00,100000.00,500.00,500.00,500.00
+    13 Main,Mobile home,50000.00,50000.00,250.00,250.00,250.00
+    14 Main,Mobile home,30000.00,30000.00,150.00,150.00,150.00
+    14Main,Mobile home,20000.00,20000.00,100.00,100.00,100.00
+
+    """
+  expect run_on("bills", alder.replace("Home", "Mobile home"), parcels) == CommandResult { stdout }
+}
+
+test "what's inside a parcel's name stays, but for a control character" with scenarios {
+  run = run_on("bills", alder, "{header}\"1  Ma\u{200b}in\u{a0}St\u{200e}\nRear\",Home,1000,")
+  expect run.stdout.lines()[1].cut(',').0 == "1  Ma\u{200b}in\u{a0}St\u{fffd}\u{fffd}Rear"
+}
