@@ -120,3 +120,34 @@ test "what's inside a parcel's name stays, but for a control character" with sce
   run = run_on("bills", alder, "{header}\"1  Ma\u{200b}in\u{a0}St\u{200e}\nRear\",Home,1000,")
   expect run.stdout.lines()[1].cut(',').0 == "1  Ma\u{200b}in\u{a0}St\u{fffd}\u{fffd}Rear"
 }
+
+table Pasted | text: Str {
+  space      | " "
+  tab        | "\t"
+  next_line  | "\u{85}"
+  hard_space | "\u{a0}"
+  wide_space | "\u{3000}"
+  zero_width | "\u{200b}"
+  joiner     | "\u{2060}"
+  byte_order | "\u{feff}"
+  direction  | "\u{200e}"
+  embedding  | "\u{202a}"
+  hyphen     | "\u{ad}"
+}
+
+// The estimate is above the bill, so that a warning names the parcel too.
+test "nothing that's pasted around a parcel's name changes what either command prints" (
+  pieces: List<Piece>,
+  before: List<Pasted>,
+  after: List<Pasted>,
+) with scenarios {
+  name = name_of(pieces)
+  padded = before.map(each => each.text).join("") + name + after.map(each => each.text).join("")
+  budget = alder_with(`"installments": 2, "estimates": true`)
+  command = each("rates", "bills")
+  runs = [name, padded].map(cell => {
+    run_on(command, budget, "parcel,class,value,exemptions,estimate\n{quoted(cell)},Home,1,,2000")
+  })
+
+  expect runs[0].exit_code == 0 and runs[1] == runs[0]
+}
