@@ -293,7 +293,7 @@ fn Assessor.assess(edit self, row: Row) -> Parcel {
 
   // The value, the class, the exemptions and the districts are those that the row names.
   claim if succeeds {
-    result.id == row.parcel
+    result.id == trimmed(row.parcel)
       and money.parse_amount(row.value) == result.value
       and key_of(@budget.classes[result.class].name) == key_of(row.class)
   }
@@ -320,7 +320,7 @@ fn Assessor.assess(edit self, row: Row) -> Parcel {
   exemptions = @exemptions.positions_of(names_in(row.exemptions))
   districts = @find_districts(names_in(row.districts))
   estimate = row.estimate.map(cell => estimate_in(cell))
-  Parcel { id: row.parcel, class, value, exemptions, districts, estimate }
+  Parcel { id: trimmed(row.parcel), class, value, exemptions, districts, estimate }
 }
 
 fn has_line_break(text: Str) -> Bool { text.has('\n') or text.has('\r') }

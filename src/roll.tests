@@ -309,7 +309,7 @@ test "however a roll is exported, each row becomes its parcel" (drawn: Sheet) {
       if has { taxable -= 2.pow(bit) }
     }
 
-    expect parcels[at].id == lot.id and (parcels[at].class == 1) == lot.is_farm
+    expect parcels[at].id == trimmed(lot.id) and (parcels[at].class == 1) == lot.is_farm
     expect parcels[at].value == lot.value and parcels[at].taxable(0, budget) == max(taxable, 0)
   }
 }
