@@ -79,11 +79,10 @@
   there, and a line break is an LF or a CR. A mark that has no partner is refused as invalid CSV.
 - Both commands refuse `estimates` with only one installment, or an estimate that couldn't be a value.
 - There's no ceiling but a stated one, so a rate may take more than the whole taxable value.
-- A parcel's name is printed without the spaces and invisible marks around it. A direction mark
-  inside it counts as a control character, but the report's tables leave out U+200E, U+200F and U+061C.
-- Control characters in a name are printed as U+FFFD. In the bills, a name that a spreadsheet would
-  run as a formula gets a `'` before it. A signed number such as `-5` doesn't. A name such as `'=A1`
-  gets a second one.
+- Control characters in a name are printed as U+FFFD. So are direction marks, except that the
+  report's tables leave out U+200E, U+200F and U+061C.
+- In the bills, a name that a spreadsheet would run as a formula gets a `'` before it. A signed
+  number such as `-5` doesn't. A name such as `'=A1` gets a second one, to tell it from `=A1`.
 
 ### Decided by the owner
 - Each fund has its own rate. Its line on a bill is rounded by itself, so every cent of a bill

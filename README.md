@@ -121,6 +121,10 @@ The parcels are UTF-8 CSV, as in [example/parcels.csv](example/parcels.csv), wit
 `"$250,000.00"`, and semicolons separate a parcel's exemptions or districts. A run is refused if
 some fund has no taxable value at all.
 
+Names match whatever their case, their invisible marks, or the kind or length of their gaps, and a
+parcel that's listed twice is refused. A parcel's name is printed without the spaces and invisible
+marks around it.
+
 If the budget leaves out `districts` or `estimates`, but that column of the roll has a cell that
 isn't blank, both commands say so on standard error, before any other warning. The output and the
 exit code are the same. If the column is meant to be ignored, write `"districts": []` or
@@ -201,6 +205,7 @@ that gives an answer, provided that Stet's own libraries do what they claim.
 **Only tested**
 - Reading the files and options: that valid ones are accepted, that each row becomes one parcel,
   which column a cell comes from, what a written amount or list means, and which names are the same.
+- That ditto marks are refused, and that each name is in the bills as it was given.
 - That what was read reaches the calculation unchanged, such as the budget's settings, its classes'
   percentages, what its exemptions are worth, and the `--adopt`s.
 - That a fund is only said to have nothing to tax if that's so, and which fund is named.
@@ -208,7 +213,8 @@ that gives an answer, provided that Stet's own libraries do what they claim.
   amendment.
 - That the earliest installments take the odd cents.
 - That `bills` prints exactly one row for each parcel.
-- The warnings: which funds are named as short, which estimates as too high, and by how much.
+- The warnings: which columns are named as ignored, which funds as short, which estimates as too
+  high, and by how much.
 - The totals of value and taxable value, the Change and Surplus columns, and the changes in needs.
 - The rest of the printing: which layout is used, which figure goes in which cell, which amendment
   goes under which heading, the areas' names, and the exit code that stands for each outcome.
@@ -216,10 +222,10 @@ that gives an answer, provided that Stet's own libraries do what they claim.
 For those, tests compare all that both commands print, and their exit codes, with a model that tries
 every rate. Its towns are tiny, with three funds, up to three districts, two exemptions that may be
 limited, estimates or none, up to three amendments, any of them adopted, and up to three `--add`s.
-Other tests draw amounts of any size, names with invisible marks around them, and rolls in the ways
-that programs export them. A script checks the built program on 100,000 parcels, with and without
-districts or estimates, and on the largest amounts. With five funds and ten amendments, those parcels
-take about a second.
+Other tests draw amounts of any size, names with punctuation, gaps and invisible marks, rolls in the
+ways that programs export them, and rolls with ditto marks. A script checks the built program on
+100,000 parcels, with and without districts or estimates, and on the largest amounts. With five
+funds and ten amendments, those parcels take about a second.
 
 **Checked at run time**
 - Outside the search for the rates, an overflow or a bad index stops the program, and never gives a
