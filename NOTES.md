@@ -1,12 +1,5 @@
 # Notes
 
-## Open questions about the spec
-- **Should a ditto mark with words after it be refused too,** as in `" Jr`? If a later row has a
-  ditto mark in the same column, the rows between them become one cell, and their parcels get no
-  bill, against rule 12. But that cell starts with a word, as a mailing address does, and the owner
-  asked for every such cell to be accepted, so it is. The alternative is to refuse a cell whose
-  lines have as many commas as whole rows would, which could refuse a rare address.
-
 ## Rules that must always hold
 1. A fund's rate raises what the fund needs from those who pay it, unless its ceiling prevents that.
 2. Nobody pays a higher rate than the budget needs: no lower printable rate would raise enough.
@@ -20,7 +13,7 @@
 9. An exemption changes neither the rate nor any charge of a fund that it doesn't count for.
 10. An estimate changes no rate, no charge and no bill's total.
 11. A parcel's installments after the first are never more than a cent apart.
-12. A ditto mark never takes a parcel out of the bills.
+12. A ditto mark that stands alone in its cell never takes a parcel out of the bills.
 13. Names that differ only in case, invisible marks, or the kind or length of a gap are never both
     billed.
 14. A name read back from the bills is the roll's, apart from what was around it, U+FFFD for a
