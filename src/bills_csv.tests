@@ -1,14 +1,15 @@
 // These tests run the real main, to see what becomes of a name between the roll and the bills.
 import json
 import server/scenarios { CommandResult }
-import ./alder { alder, alder_with, refused, run_on }
+import ./alder { alder, alder_with }
+import ./harness { refused, run_on }
 
 const header = "parcel,class,value,exemptions\n"
 
 test "a parcel isn't billed again for another gap or an invisible mark in its name" with scenarios {
   again = each("1  Main St", "1\u{a0}Main St", "1 Ma\u{200b}in St", "1 \u{a0}Ma\u{200b}in St")
   expect run_on("bills", alder, "{header}1 Main St,Home,100000,\n{again},Home,100000,\n")
-    == refused("line 3: parcel \"{again}\" is listed twice")
+    == refused("parcels: line 3: parcel \"{again}\" is listed twice")
 }
 
 test "a name with a gap still differs from one without" with scenarios {

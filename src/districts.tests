@@ -1,16 +1,7 @@
 // These tests run the real main on towns with districts, or with exemptions for only some funds.
 import csv
 import server/scenarios { CommandResult, run_command }
-import ./main
-
-fn in_town(budget: Str, parcels: Str, scene: fn()) {
-  files: [(Str, [u8])] = [("budget", budget), ("parcels", parcels)]
-  scenarios.run(main.main, autostart: false, files: files, scene)
-}
-
-fn expect_run(command: Str, budget: Str, parcels: Str, expected: CommandResult) {
-  in_town(budget, parcels, () => { expect run_command("{command} budget parcels") == expected })
-}
+import ./harness { in_town, refused, run_on }
 
 const birch_falls = """
   \{
@@ -109,7 +100,7 @@ test "the report gives who pays each fund, and each area's rate and typical bill
     Residential       Village + North Fire  $3,243.65  +$56.00
 
     """
-  expect_run("rates", birch_falls, birch_falls_parcels, CommandResult { stdout })
+  expect run_on("rates", birch_falls, birch_falls_parcels) == CommandResult { stdout }
 }
 
 // B would be the typical parcel at the amended rates.
@@ -156,7 +147,7 @@ test "an amendment shows the same typical parcels, even if the median would move
     Residential       Town only  $4,200.00  +$2,520.00
 
     """
-  expect_run("rates", budget, parcels, CommandResult { stdout })
+  expect run_on("rates", budget, parcels) == CommandResult { stdout }
 }
 
 test "a district's fund can be held back by its ceiling, and cut from the floor" with scenarios {
@@ -194,7 +185,7 @@ test "a district's fund can be held back by its ceiling, and cut from the floor"
 
     """
   expected = CommandResult { exit_code: 1, stdout }
-  expect_run("rates --add 'Water mains=-200'", mill_brook, mill_brook_parcels, expected)
+  expect run_on("rates --add 'Water mains=-200'", mill_brook, mill_brook_parcels) == expected
 }
 
 test "the bills give each parcel's area, and its taxable value for each fund" with scenarios {
@@ -209,7 +200,8 @@ test "the bills give each parcel's area, and its taxable value for each fund" wi
     7 Far Ln,Farm,Town only,120500.00,72300.00,355.72,72300.00,879.89,0.00,0.00,0.00,0.00,0.00,0.00,1235.61,617.81,617.80
 
     """
-  expect_run("bills --adopt 'New hose'", birch_falls, birch_falls_parcels, CommandResult { stdout })
+  expect run_on("bills --adopt 'New hose'", birch_falls, birch_falls_parcels)
+    == CommandResult { stdout }
 }
 
 test "a budget with no districts ignores that column, and keeps one taxable value" with scenarios {
@@ -230,7 +222,7 @@ test "a budget with no districts ignores that column, and keeps one taxable valu
     C,Residential,300000.00,300000.00,1500.00,1500.00,1500.00
 
     """
-  expect_run("bills", budget, mill_brook_parcels, CommandResult { stdout, stderr })
+  expect run_on("bills", budget, mill_brook_parcels) == CommandResult { stdout, stderr }
 }
 
 test "no name runs as a formula in a row whose area has several districts" with scenarios {
@@ -251,10 +243,6 @@ test "a district's name can't send control codes to the terminal" with scenarios
   })
 }
 
-fn refused(message: Str) -> CommandResult {
-  CommandResult { exit_code: 2, stderr: "taxrate: parcels: {message}\n" }
-}
-
 test "a fund that nobody would pay is refused by name" with scenarios {
   well = `"exemptions": [{"name": "Own well", "percent": 100, "funds": ["Water mains"]}]`
   budget = mill_brook.replace(`"funds"`, "{well}, \"funds\"").replace("700", each("700", "0"))
@@ -263,21 +251,18 @@ test "a fund that nobody would pay is refused by name" with scenarios {
     A,Residential,100250,Own well,Water
     C,Residential,300000,,
     """
-  expected = refused(`no parcel has any taxable value for fund "Water mains"`)
-  expect_run(each("rates", "bills"), budget, parcels, expected)
+  expected = refused(`parcels: no parcel has any taxable value for fund "Water mains"`)
+  expect run_on(each("rates", "bills"), budget, parcels) == expected
 }
 
 test "an unknown district is refused" with scenarios {
   unknown = mill_brook_parcels.replace("200100,,Water", "200100,,Water;Sewer")
-  expect_run(
-    "bills",
-    mill_brook,
-    unknown,
-    refused(`line 3: the budget has no district named "Sewer"`),
-  )
+  expect run_on("bills", mill_brook, unknown)
+    == refused(`parcels: line 3: the budget has no district named "Sewer"`)
 }
 
 test "a roll without the districts column is refused" with scenarios {
   parcels = "parcel,class,value,exemptions\nA,Residential,100250,\n"
-  expect_run("rates", mill_brook, parcels, refused(`line 1: there's no column named "districts"`))
+  expect run_on("rates", mill_brook, parcels)
+    == refused(`parcels: line 1: there's no column named "districts"`)
 }

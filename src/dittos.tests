@@ -1,9 +1,11 @@
 // To CSV, a hand-typed ditto mark opens a quoted cell, and the next one closes it.
 import server/scenarios { CommandResult }
-import ./alder { alder, alder_with, refused, run_on }
+import ./alder { alder, alder_with }
+import ./harness { refused, run_on }
 
 fn refused_at(line: Int) -> CommandResult {
-  refused("line {line}: a cell seems to be a ditto mark (\"), which would hide the rows below it")
+  message = `a cell seems to be a ditto mark ("), which would hide the rows below it`
+  refused("parcels: line {line}: {message}")
 }
 
 test "ditto marks for an owner are refused" with scenarios {

@@ -1,17 +1,10 @@
 // These tests run the real main on towns whose first installment was sent as an estimate.
-import server/scenarios { CommandResult, run_command }
-import ./main
+import server/scenarios { CommandResult }
+import ./harness { refused, run_on }
 
-fn expect_run(command: Str, budget: Str, parcels: Str, expected: CommandResult) {
-  files: [(Str, [u8])] = [("budget", budget), ("parcels", parcels)]
-  scenarios.run(main.main, autostart: false, files: files, () => {
-    expect run_command("{command} budget parcels") == expected
-  })
-}
-
-const birch_falls = """
+const cold_spring = """
   \{
-    "town": "Birch Falls", "rate_decimals": 2, "installments": 2, "estimates": true,
+    "town": "Cold Spring", "rate_decimals": 2, "installments": 2, "estimates": true,
     "classes": [\{"name": "Residential"}, \{"name": "Farm", "assessed_percent": 60}],
     "exemptions": [\{"name": "Homestead", "amount": 25000}, \{"name": "Charitable", "percent": 100}],
     "funds": [\{"name": "General", "needs": 5000}, \{"name": "Highway", "needs": 2100}],
@@ -19,7 +12,7 @@ const birch_falls = """
   }
   """
 
-const birch_falls_parcels = """
+const cold_spring_parcels = """
   parcel,class,value,exemptions,estimate
   1 Main St,Residential,200000,Homestead,"$1,150.00"
   2 Main St,Residential,156300,,1021.37
@@ -27,7 +20,7 @@ const birch_falls_parcels = """
   """
 
 fn in_installments(count: Int) -> Text {
-  birch_falls.replace(`"installments": 2`, "\"installments\": {count}")
+  cold_spring.replace(`"installments": 2`, "\"installments\": {count}")
 }
 
 test "the first installment is the estimate, and the second is the balance" with scenarios {
@@ -38,7 +31,7 @@ test "the first installment is the estimate, and the second is the balance" with
     4 Ridge Rd,Farm,310000.00,186000.00,1798.62,755.16,2553.78,2000.00,553.78
 
     """
-  expect_run("bills", birch_falls, birch_falls_parcels, CommandResult { stdout })
+  expect run_on("bills", cold_spring, cold_spring_parcels) == CommandResult { stdout }
 }
 
 test "the balance is split evenly, and a blank estimate is zero" with scenarios {
@@ -59,7 +52,7 @@ test "the balance is split evenly, and a blank estimate is zero" with scenarios 
     Chapel,Residential,400000.00,0.00,0.00,0.00,0.00,0.00,0.00,0.00,0.00
 
     """
-  expect_run("bills", in_installments(4), parcels, CommandResult { stdout })
+  expect run_on("bills", in_installments(4), parcels) == CommandResult { stdout }
 }
 
 test "an estimate keeps its cents in a bill with districts and whole dollars" with scenarios {
@@ -79,12 +72,12 @@ test "an estimate keeps its cents in a bill with districts and whole dollars" wi
     4 Ridge Rd,Farm,Town only,310000.00,186000.00,1799.00,186000.00,990.00,0.00,0.00,2789.00,0.01,1394.50,1394.49
 
     """
-  expect_run("bills --adopt 'Another snowplow'", budget, parcels, CommandResult { stdout })
+  expect run_on("bills --adopt 'Another snowplow'", budget, parcels) == CommandResult { stdout }
 }
 
 test "the report says nothing of estimates" with scenarios {
   stdout = """
-    Birch Falls
+    Cold Spring
     3 parcels worth $666,300.00, of which $517,300.00 is taxable.
     Rates are per $1,000 of taxable value, and charges are rounded to the cent.
 
@@ -107,12 +100,12 @@ test "the report says nothing of estimates" with scenarios {
     Farm              $2,788.14  +$234.36
 
     """
-  expect_run("rates", birch_falls, birch_falls_parcels, CommandResult { stdout })
+  expect run_on("rates", cold_spring, cold_spring_parcels) == CommandResult { stdout }
 }
 
 test "if estimates is false, the column is ignored" with scenarios {
-  budget = birch_falls.replace("true", "false")
-  parcels = birch_falls_parcels.replace("1021.37", "not sent")
+  budget = cold_spring.replace("true", "false")
+  parcels = cold_spring_parcels.replace("1021.37", "not sent")
   stdout = """
     Parcel,Class,Value,Taxable,General tax,Highway tax,Bill,Installment 1,Installment 2
     1 Main St,Residential,200000.00,175000.00,1692.25,710.50,2402.75,1201.38,1201.37
@@ -120,7 +113,7 @@ test "if estimates is false, the column is ignored" with scenarios {
     4 Ridge Rd,Farm,310000.00,186000.00,1798.62,755.16,2553.78,1276.89,1276.89
 
     """
-  expect_run("bills", budget, parcels, CommandResult { stdout })
+  expect run_on("bills", budget, parcels) == CommandResult { stdout }
 }
 
 test "an estimate above its bill makes no installment negative, and is warned of" with scenarios {
@@ -144,26 +137,23 @@ test "an estimate above its bill makes no installment negative, and is warned of
     The estimate for Chapel\u{fffd} is $1,800.00 above its bill, so its first installment is $0.00.
 
     """
-  expect_run("bills", in_installments(3), parcels, CommandResult { stdout, stderr })
-}
-
-fn expect_refusal(budget: Str, parcels: Str, message: Str) {
-  refused = CommandResult { exit_code: 2, stderr: "taxrate: {message}\n" }
-  expect_run(each("rates", "bills"), budget, parcels, refused)
+  expect run_on("bills", in_installments(3), parcels) == CommandResult { stdout, stderr }
 }
 
 test "both commands refuse estimates with only one installment" with scenarios {
-  budget = birch_falls.replace(`"installments": 2, `, "")
+  budget = cold_spring.replace(`"installments": 2, `, "")
   message = `budget: "estimates" is true, but the budget has only one installment`
-  expect_refusal(budget, birch_falls_parcels, message)
+  expect run_on(each("rates", "bills"), budget, cold_spring_parcels) == refused(message)
 }
 
 test "both commands refuse a roll without the column" with scenarios {
   parcels = "parcel,class,value,exemptions\n1 Main St,Residential,200000,Homestead\n"
-  expect_refusal(birch_falls, parcels, `parcels: line 1: there's no column named "estimate"`)
+  expect run_on(each("rates", "bills"), cold_spring, parcels)
+    == refused(`parcels: line 1: there's no column named "estimate"`)
 }
 
 test "both commands refuse an estimate that isn't an amount" with scenarios {
   message = `parcels: line 3: the estimate "-5" isn't dollars and cents from 0 to a trillion`
-  expect_refusal(birch_falls, birch_falls_parcels.replace("1021.37", "-5"), message)
+  expect run_on(each("rates", "bills"), cold_spring, cold_spring_parcels.replace("1021.37", "-5"))
+    == refused(message)
 }

@@ -1,6 +1,7 @@
 // These tests run the real main on rolls that have a column which the budget has no setting for.
 import server/scenarios { CommandResult }
-import ./alder { alder, alder_with, refused, run_on }
+import ./alder { alder, alder_with }
+import ./harness { refused, run_on }
 
 const districts_warning =
   "The roll's districts column is ignored, since the budget has no \"districts\".\n"
@@ -58,5 +59,5 @@ test "each warning comes once, for any cell under any such heading that isn't bl
 test "a run that's refused has no warning" with scenarios {
   parcels = "parcel,class,value,exemptions,districts,estimate\na,Home,0,,Village,300\n"
   expect run_on(each("rates", "bills"), alder, parcels)
-    == refused(`no parcel has any taxable value for fund "General"`)
+    == refused(`parcels: no parcel has any taxable value for fund "General"`)
 }

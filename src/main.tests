@@ -1,7 +1,8 @@
-// These tests run the real main on a simulated machine, for a town that's small enough to check by
-// hand. Its taxable values are $80,000, $130,000, $0 and $40,500.
+// These tests run the real main on a town that's small enough to check by hand. Its taxable values
+// are $80,000, $130,000, $0 and $40,500.
 import random
 import server/scenarios { CommandResult, run_command, start_command, write_file }
+import ./harness { in_town, refused }
 import ./model { Account, Lot, Motion, Question, Questions, Scope, Split, Town }
 
 const budget_json = """
@@ -21,17 +22,8 @@ const parcels_csv = """
   Hill Farm,Farm,81000,
   """
 
-fn in_town(scene: fn()) {
-  files: [(Str, [u8])] = [("budget", budget_json), ("parcels", parcels_csv)]
-  scenarios.run(main, autostart: false, files: files, scene)
-}
-
-fn refused(message: Str) -> CommandResult {
-  CommandResult { exit_code: 2, stderr: "taxrate: {message}\n" }
-}
-
 test "the report gives each fund's rate and surplus, and the typical bills" with scenarios {
-  in_town(() => {
+  in_town(budget_json, parcels_csv, () => {
     expect run_command("rates budget parcels") == CommandResult {
       stdout: """
         Alder
@@ -53,7 +45,7 @@ test "the report gives each fund's rate and surplus, and the typical bills" with
 }
 
 test "a fund that's held back by its ceiling is reported, with exit code 1" with scenarios {
-  in_town(() => {
+  in_town(budget_json, parcels_csv, () => {
     write_file("budget", budget_json.replace(`"ceiling": 5`, `"ceiling": 3.999`))
     run = run_command("rates budget parcels")
     expect run.exit_code == 1
@@ -64,7 +56,7 @@ test "a fund that's held back by its ceiling is reported, with exit code 1" with
 }
 
 test "the bills have a column for each fund and each installment" with scenarios {
-  in_town(() => {
+  in_town(budget_json, parcels_csv, () => {
     expect run_command("bills budget parcels") == CommandResult {
       stdout: """
         Parcel,Class,Value,Taxable,General tax,Roads tax,Bill,Installment 1,Installment 2
@@ -79,7 +71,7 @@ test "the bills have a column for each fund and each installment" with scenarios
 }
 
 test "bills that leave a fund short come with a warning" with scenarios {
-  in_town(() => {
+  in_town(budget_json, parcels_csv, () => {
     write_file("budget", budget_json.replace(`"ceiling": 5`, `"ceiling": 3`))
     run = run_command("bills budget parcels")
     expect run.exit_code == 1 and run.stdout.lines().size == 5
@@ -91,7 +83,7 @@ test "bills that leave a fund short come with a warning" with scenarios {
 // The owner has accepted this, as NOTES.md records.
 test "an exemption can push the rates up a step, and with them its own parcel's bill"
     with scenarios {
-  in_town(() => {
+  in_town(budget_json, parcels_csv, () => {
     write_file("budget", budget_json.replace("20000", "1").replace(`, "ceiling": 5`, ""))
     write_file("parcels", "parcel,class,value,exemptions\n1,Home,100000,")
     expect run_command("bills budget parcels").stdout.contains(",2500.00,1000.00,3500.00,")
@@ -101,14 +93,14 @@ test "an exemption can push the rates up a step, and with them its own parcel's 
 }
 
 test "a parcel's name can't run as a formula in a spreadsheet" with scenarios {
-  in_town(() => {
+  in_town(budget_json, parcels_csv, () => {
     write_file("parcels", parcels_csv.replace("1 Elm", "=1+1"))
     expect run_command("bills budget parcels").stdout.contains("'=1+1")
   })
 }
 
 test "a mistake is reported with its file" with scenarios {
-  in_town(() => {
+  in_town(budget_json, parcels_csv, () => {
     expect run_command("rates budget lost") == refused("lost: no such file or folder")
     write_file("parcels", parcels_csv.replace("Charity", "Church"))
     expect run_command("rates budget parcels")
@@ -119,7 +111,7 @@ test "a mistake is reported with its file" with scenarios {
 }
 
 test "a name can't send control codes to the terminal" with scenarios {
-  in_town(() => {
+  in_town(budget_json, parcels_csv, () => {
     write_file("budget", budget_json.replace("Alder", `\u001b[2J`).replace("General", `\u001b[2J`))
     run = run_command("{each("rates", "bills")} budget parcels")
     expect run.exit_code == 0 and not run.stdout.contains("\u{1b}")
@@ -127,7 +119,7 @@ test "a name can't send control codes to the terminal" with scenarios {
 }
 
 test "a reader that goes away ends the tool with 141" with scenarios {
-  in_town(() => {
+  in_town(budget_json, parcels_csv, () => {
     process = start_command("rates budget parcels")
     process.close_output()
     expect process.wait_for_exit(1m) == 141
@@ -149,7 +141,7 @@ fn propose(amendments: [(Str, Str, Int)]) {
 fn amendments_in(run: CommandResult) -> Text { run.stdout.cut_text("== ").1 else "" }
 
 test "each amendment is shown alone, and then all of them together" with scenarios {
-  in_town(() => {
+  in_town(budget_json, parcels_csv, () => {
     propose([("Snowplow", "Roads", 300), ("No fireworks", "General", -100)])
     run = run_command("rates budget parcels")
     expect run.exit_code == 0  // The shortfall is only in a proposal.
@@ -189,7 +181,7 @@ test "each amendment is shown alone, and then all of them together" with scenari
 }
 
 test "rival cuts that can't both be made are still shown one at a time" with scenarios {
-  in_town(() => {
+  in_town(budget_json, parcels_csv, () => {
     propose([("Deep cut", "Roads", -800), ("Small cut", "Roads", -300)])
     run = run_command("rates budget parcels")
     expect run.exit_code == 0 and run.stdout.count("New rate") == 2
@@ -200,7 +192,7 @@ test "rival cuts that can't both be made are still shown one at a time" with sce
 }
 
 test "adopting an amendment brings the rates and bills that were shown for it" with scenarios {
-  in_town(() => {
+  in_town(budget_json, parcels_csv, () => {
     propose([("Snowplow", "Roads", 300), ("No fireworks", "General", -100)])
     run = run_command("rates budget parcels --adopt snowplow --adopt Snowplow")
     expect run.exit_code == 1
@@ -217,7 +209,7 @@ test "adopting an amendment brings the rates and bills that were shown for it" w
 }
 
 test "what can't be adopted is refused" with scenarios {
-  in_town(() => {
+  in_town(budget_json, parcels_csv, () => {
     propose([("A", "Roads", -800), ("B", "Roads", -300)])
     expect run_command("bills budget parcels --adopt C")
       == refused(`--adopt: the budget has no amendment named "C"`)
@@ -227,7 +219,7 @@ test "what can't be adopted is refused" with scenarios {
 }
 
 test "a question from the floor is answered as an amendment is" with scenarios {
-  in_town(() => {
+  in_town(budget_json, parcels_csv, () => {
     asked = run_command("rates budget parcels --add 'roads=+$1,000' --add Roads=-700")
     propose([("Roads +$1,000.00, Roads -$700.00", "Roads", 300)])
     expect asked.exit_code == 0 and asked == run_command("rates budget parcels")
@@ -235,7 +227,7 @@ test "a question from the floor is answered as an amendment is" with scenarios {
 }
 
 test "a question that makes no sense is refused" with scenarios {
-  in_town(() => {
+  in_town(budget_json, parcels_csv, () => {
     word = each("Roads", "Roads=", "Roads=plow", "Roads=--5")
     expect run_command("rates budget parcels --add {word}")
       == refused("--add: \"{word}\" isn't a fund and dollars, as in Highway=85000")
@@ -252,9 +244,7 @@ fn without_padding(report: Str) -> Text {
 
 // Compares all that both commands print, and their exit codes.
 fn expect_as_modeled(town: Town, questions: [Question]) {
-  in_town(() => {
-    write_file("budget", town.budget_file())
-    write_file("parcels", town.parcels_file())
+  in_town(town.budget_file(), town.parcels_file(), () => {
     run = run_command("rates budget parcels{town.options(questions)}")
     expect CommandResult { ..run, stdout: without_padding(run.stdout) }
       == town.rates_command(questions)
