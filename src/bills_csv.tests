@@ -3,6 +3,7 @@ import json
 import server/scenarios { CommandResult }
 import ./alder { alder, alder_with }
 import ./harness { refused, run_on }
+import ./unseen { SpaceOrMark, text_of }
 
 const header = "parcel,class,value,exemptions\n"
 
@@ -122,28 +123,14 @@ test "what's inside a parcel's name stays, but for a control character" with sce
   expect run.stdout.lines()[1].cut(',').0 == "1  Ma\u{200b}in\u{a0}St\u{fffd}\u{fffd}Rear"
 }
 
-table Pasted | text: Str {
-  space      | " "
-  tab        | "\t"
-  next_line  | "\u{85}"
-  hard_space | "\u{a0}"
-  wide_space | "\u{3000}"
-  zero_width | "\u{200b}"
-  joiner     | "\u{2060}"
-  byte_order | "\u{feff}"
-  direction  | "\u{200e}"
-  embedding  | "\u{202a}"
-  hyphen     | "\u{ad}"
-}
-
 // The estimate is above the bill, so that a warning names the parcel too.
 test "nothing that's pasted around a parcel's name changes what either command prints" (
   pieces: List<Piece>,
-  before: List<Pasted>,
-  after: List<Pasted>,
+  before: List<SpaceOrMark>,
+  after: List<SpaceOrMark>,
 ) with scenarios {
   name = name_of(pieces)
-  padded = before.map(each => each.text).join("") + name + after.map(each => each.text).join("")
+  padded = text_of(before) + name + text_of(after)
   budget = alder_with(`"installments": 2, "estimates": true`)
   command = each("rates", "bills")
   runs = [name, padded].map(cell => {

@@ -2,6 +2,7 @@
 import server/scenarios { CommandResult }
 import ./alder { alder, alder_with }
 import ./harness { refused, run_on }
+import ./unseen { SpaceOrMark, text_of }
 
 fn refused_at(line: Int) -> CommandResult {
   message = `a cell seems to be a ditto mark ("), which would hide the rows below it`
@@ -51,17 +52,8 @@ test "an address of several lines is accepted, and so is a ditto mark that's quo
 type RowIndex = Int where 0 <= it < 4
 type ColumnIndex = Int where 0 <= it < 7
 
-// What may be left unseen after a mark.
-table Slip   | text: Str {
-  nothing    | ""
-  spaces     | "  "
-  tab        | "\t"
-  hard_space | "\u{a0}"
-  zero_width | "\u{200b}"
-  direction  | " \u{200e}"
-}
-
-data Ditto { row: RowIndex, column: ColumnIndex, slip: Slip }
+// `after` is what was left unseen after the mark.
+data Ditto { row: RowIndex, column: ColumnIndex, after: List<SpaceOrMark> }
 
 // Its first, middle and last columns are ones that the program ignores.
 fn typed_roll(dittos: [Ditto], ending: Str) -> Text {
@@ -70,7 +62,7 @@ fn typed_roll(dittos: [Ditto], ending: Str) -> Text {
     rows.push(["Ward 1", "P{row}", "Home", "Smith", "1000", "", "Main"])
   }
 
-  for ditto in dittos { rows[ditto.row][ditto.column] = "\"{ditto.slip.text}" }
+  for ditto in dittos { rows[ditto.row][ditto.column] = "\"{text_of(ditto.after)}" }
   "ward,parcel,class,owner,value,exemptions,street{ending}"
     + rows.map(row => row.join(",") + ending).join("")
 }

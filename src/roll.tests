@@ -1,6 +1,7 @@
 import random
 import ./billing { Rules }
 import ./budget { Class, Exemption, Fund }
+import ./unseen { Space, text_of }
 
 const town = Budget {
   town: "Alder",
@@ -206,13 +207,6 @@ test "there has to be one estimate column if the budget has estimates, and other
   expect roll.parcels[0].estimate is none
 }
 
-table Filler | text: Str {
-  nothing    | ""
-  space      | " "
-  tab        | "\t"
-  hard_space | "\u{a0}"
-}
-
 table Other | heading: Str {
   owner     | "Owner"
   shouted   | "OWNER"
@@ -220,7 +214,7 @@ table Other | heading: Str {
   spaced    | " "
 }
 
-data BlankRow { cells: Int, filler: Filler } where 1 <= cells <= 8
+data BlankRow { cells: Int, filler: List<Space> } where 1 <= cells <= 8
 
 // `note` goes in each of the other columns.
 data Lot {
@@ -260,7 +254,7 @@ fn Sheet.row(self, take cells: List<Text>) -> Text {
 }
 
 fn Sheet.blank_lines(self, rows: [BlankRow]) -> Text {
-  rows.map(row => @line(List.filled(row.cells, "{row.filler.text}"))).join("")
+  rows.map(row => @line(List.filled(row.cells, text_of(row.filler)))).join("")
 }
 
 fn Sheet.text(self) -> Text {
