@@ -2,21 +2,8 @@
 import json
 import server/scenarios { CommandResult }
 import ./alder { alder, alder_with }
-import ./harness { refused, run_on }
+import ./harness { header, quoted, run_on }
 import ./unseen { SpaceOrMark, text_of }
-
-const header = "parcel,class,value,exemptions\n"
-
-test "a parcel isn't billed again for another gap or an invisible mark in its name" with scenarios {
-  again = each("1  Main St", "1\u{a0}Main St", "1 Ma\u{200b}in St", "1 \u{a0}Ma\u{200b}in St")
-  expect run_on("bills", alder, "{header}1 Main St,Home,100000,\n{again},Home,100000,\n")
-    == refused("parcels: line 3: parcel \"{again}\" is listed twice")
-}
-
-test "a name with a gap still differs from one without" with scenarios {
-  run = run_on("bills", alder, "{header}1 Main St,Home,100000,\n1Main St,Home,100000,\n")
-  expect run.exit_code == 0 and run.stdout.lines().size == 3
-}
 
 test "nothing is put inside a name, and only the cells that need quotes get them" with scenarios {
   parcels = """
@@ -56,8 +43,6 @@ table Piece | text: Str {
 // The last letter keeps it from being blank, or a number such as -4, which is no formula.
 fn name_of(pieces: [Piece]) -> Text { pieces.map(piece => piece.text).join("").trim() + "z" }
 
-fn quoted(cell: Str) -> Text { "\"{cell.replace(`"`, `""`)}\"" }
-
 // A name that already has a ' before a formula gets another, so that it stays a different name.
 fn cell_for(name: Str) -> Text {
   is_formula = name.trim_start_chars("'").get(0) is some('=' | '+' | '-' | '@')
@@ -96,26 +81,6 @@ test "a number is no formula, but a sum is, and so is a full-width sign" with sc
   )
   expect run_on("bills", alder, "{header}{name},Home,1000,").stdout.lines()[1]
     == "{cell},Home,1000.00,1000.00,1000.00,1000.00,1000.00"
-}
-
-test "what was pasted around a parcel's name is dropped, and a class matches as a parcel does"
-    with scenarios {
-  parcels = """
-    parcel,class,value,exemptions
-    \u{200e}12 Main,Mobile  home,100000,
-    13 Main\u{a0},Mobile\u{a0}home,50000,
-    \u{feff}14 Main,Mobile home,30000,
-    14Main,Mo\u{200b}bile home,20000,
-    """
-  stdout = """
-    Parcel,Class,Value,Taxable,General tax,Bill,Installment 1
-    12 Main,Mobile home,100000.00,100000.00,500.00,500.00,500.00
-    13 Main,Mobile home,50000.00,50000.00,250.00,250.00,250.00
-    14 Main,Mobile home,30000.00,30000.00,150.00,150.00,150.00
-    14Main,Mobile home,20000.00,20000.00,100.00,100.00,100.00
-
-    """
-  expect run_on("bills", alder.replace("Home", "Mobile home"), parcels) == CommandResult { stdout }
 }
 
 test "what's inside a parcel's name stays, but for a control character" with scenarios {

@@ -1,4 +1,4 @@
-// Runs the real main on a simulated machine.
+// Runs the real main on a simulated machine, and helps to write the files that it reads.
 import server/scenarios { CommandResult, run_command }
 import ./main
 
@@ -18,3 +18,8 @@ pub fn run_on(command: Str, budget: Str, parcels: Str) -> CommandResult {
 pub fn refused(message: Str) -> CommandResult {
   CommandResult { exit_code: 2, stderr: "taxrate: {message}\n" }
 }
+
+// A roll's first line, with just the columns that every roll needs.
+pub const header = "parcel,class,value,exemptions\n"
+
+pub fn quoted(cell: Str) -> Text { "\"{cell.replace(`"`, `""`)}\"" }

@@ -1,3 +1,6 @@
+import server/scenarios { CommandResult }
+import ./alder { alder }
+import ./harness { header, refused, run_on }
 import ./unseen { Mark, SpaceOrLineBreak, Unseen, text_of }
 
 test "names match whatever their case and outer spaces" {
@@ -63,4 +66,35 @@ test "names are the same just if they differ only in case, marks, or the kind or
   } else {
     expect Names.of("parcel", spellings).position(spellings[1]) == 1
   }
+}
+
+test "a parcel isn't billed again for another gap or an invisible mark in its name" with scenarios {
+  again = each("1  Main St", "1\u{a0}Main St", "1 Ma\u{200b}in St", "1 \u{a0}Ma\u{200b}in St")
+  expect run_on("bills", alder, "{header}1 Main St,Home,100000,\n{again},Home,100000,\n")
+    == refused("parcels: line 3: parcel \"{again}\" is listed twice")
+}
+
+test "a name with a gap still differs from one without" with scenarios {
+  run = run_on("bills", alder, "{header}1 Main St,Home,100000,\n1Main St,Home,100000,\n")
+  expect run.exit_code == 0 and run.stdout.lines().size == 3
+}
+
+test "what was pasted around a parcel's name is dropped, and a class matches as a parcel does"
+    with scenarios {
+  parcels = """
+    parcel,class,value,exemptions
+    \u{200e}12 Main,Mobile  home,100000,
+    13 Main\u{a0},Mobile\u{a0}home,50000,
+    \u{feff}14 Main,Mobile home,30000,
+    14Main,Mo\u{200b}bile home,20000,
+    """
+  stdout = """
+    Parcel,Class,Value,Taxable,General tax,Bill,Installment 1
+    12 Main,Mobile home,100000.00,100000.00,500.00,500.00,500.00
+    13 Main,Mobile home,50000.00,50000.00,250.00,250.00,250.00
+    14 Main,Mobile home,30000.00,30000.00,150.00,150.00,150.00
+    14Main,Mobile home,20000.00,20000.00,100.00,100.00,100.00
+
+    """
+  expect run_on("bills", alder.replace("Home", "Mobile home"), parcels) == CommandResult { stdout }
 }

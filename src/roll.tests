@@ -1,6 +1,7 @@
 import random
 import ./billing { Rules }
 import ./budget { Class, Exemption, Fund }
+import ./harness { quoted }
 import ./unseen { Space, text_of }
 
 const town = Budget {
@@ -240,7 +241,7 @@ data Sheet {
 fn Sheet.line(self, cells: [Text]) -> Text {
   written = cells.map(cell => {
     needs_quotes = cell.bytes.any(byte => byte is '"' | ',' | '\r' | '\n')
-    if needs_quotes or @quotes_every_cell { "\"{cell.replace(`"`, `""`)}\"" } else { cell }
+    if needs_quotes or @quotes_every_cell { quoted(cell) } else { cell }
   })
 
   written.join(",") + if @has_crlf { "\r\n" } else { "\n" }
