@@ -71,6 +71,27 @@ test "every name is in the bills as it was given, but for a ' before a formula" 
   expect run_on("bills", budget, parcels) == CommandResult { stdout }
 }
 
+test "a formula gets a ' even if it has one, or an invisible mark before it" with scenarios {
+  parcels = """
+    parcel,class,value,exemptions
+    =A1,Home,40000,
+    '=A1,Home,40000,
+    \u{200b}@Mill,Home,40000,
+    -5,Home,40000,
+    '49 Elm,Home,40000,
+    """
+  stdout = """
+    Parcel,Class,Value,Taxable,General tax,Bill,Installment 1
+    '=A1,Home,40000.00,40000.00,200.00,200.00,200.00
+    ''=A1,Home,40000.00,40000.00,200.00,200.00,200.00
+    '@Mill,Home,40000.00,40000.00,200.00,200.00,200.00
+    -5,Home,40000.00,40000.00,200.00,200.00,200.00
+    '49 Elm,Home,40000.00,40000.00,200.00,200.00,200.00
+
+    """
+  expect run_on("bills", alder, parcels) == CommandResult { stdout }
+}
+
 test "a number is no formula, but a sum is, and so is a full-width sign" with scenarios {
   (name, cell) = each(
     ("-5", "-5"),

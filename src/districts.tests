@@ -188,6 +188,93 @@ test "a district's fund can be held back by its ceiling, and cut from the floor"
   expect run_on("rates --add 'Water mains=-200'", mill_brook, mill_brook_parcels) == expected
 }
 
+test "a report by area can show an adopted amendment, a proposed one and the floor's"
+    with scenarios {
+  budget = """
+    \{
+      "town": "Alder", "rate_decimals": 2, "classes": [\{"name": "Home"}],
+      "districts": [\{"name": "Village"}],
+      "funds": [
+        \{"name": "General", "needs": 1000},
+        \{"name": "Lights", "needs": 150, "district": "Village"}
+      ],
+      "amendments": [
+        \{"name": "Clerk", "changes": \{"General": 200}},
+        \{"name": "Lamps", "changes": \{"Lights": 30}}
+      ]
+    }
+    """
+  parcels = """
+    parcel,class,value,exemptions,districts
+    1 Oak,Home,25000,,
+    2 Oak,Home,100000,,Village
+    3 Oak,Home,25000,,
+    4 Oak,Home,50000,,Village
+    """
+  stdout = """
+    Alder
+    4 parcels worth $200,000.00.
+    Rates are per $1,000 of taxable value, and charges are rounded to the cent.
+    Adopted: Clerk
+
+    Fund     Paid by      Taxable  Rate      Needs     Raises  Surplus
+    General  Town     $200,000.00  6.00  $1,200.00  $1,200.00    $0.00
+    Lights   Village  $150,000.00  1.00    $150.00    $150.00    $0.00
+    Total                                $1,350.00  $1,350.00    $0.00
+
+    Area       Parcels  Rate
+    Town only        2  6.00
+    Village          2  7.00
+
+    Typical property  Area       Parcel       Value     Bill
+    Home              Town only  1 Oak   $25,000.00  $150.00
+    Home              Village    4 Oak   $50,000.00  $350.00
+
+    == Amendment: Lamps ==
+    Fund      Needs  New rate  Change     Raises  Surplus
+    Lights  +$30.00      1.20   +0.20    $180.00    $0.00
+    Total   +$30.00                    $1,380.00    $0.00
+
+    Area       New rate  Change
+    Town only      6.00    0.00
+    Village        7.20   +0.20
+
+    Typical property  Area       New bill   Change
+    Home              Town only   $150.00    $0.00
+    Home              Village     $360.00  +$10.00
+
+    == Amendment: General +$150.00, General -$50.00 ==
+    Fund        Needs  New rate  Change     Raises  Surplus
+    General  +$100.00      6.50   +0.50  $1,300.00    $0.00
+    Total    +$100.00                    $1,450.00    $0.00
+
+    Area       New rate  Change
+    Town only      6.50   +0.50
+    Village        7.50   +0.50
+
+    Typical property  Area       New bill   Change
+    Home              Town only   $162.50  +$12.50
+    Home              Village     $375.00  +$25.00
+
+    == All the amendments together ==
+    Fund        Needs  New rate  Change     Raises  Surplus
+    General  +$100.00      6.50   +0.50  $1,300.00    $0.00
+    Lights    +$30.00      1.20   +0.20    $180.00    $0.00
+    Total    +$130.00                    $1,480.00    $0.00
+
+    Area       New rate  Change
+    Town only      6.50   +0.50
+    Village        7.70   +0.70
+
+    Typical property  Area       New bill   Change
+    Home              Town only   $162.50  +$12.50
+    Home              Village     $385.00  +$35.00
+
+    """
+  expect run_on("rates --adopt clerk --add General=150 --add general=-50", budget, parcels)
+    == CommandResult { stdout }
+}
+
 test "the bills give each parcel's area, and its taxable value for each fund" with scenarios {
   stdout = """
     Parcel,Class,Area,Value,General taxable,General tax,School taxable,School tax,Streetlights taxable,Streetlights tax,North engine taxable,North engine tax,South engine taxable,South engine tax,Bill,Installment 1,Installment 2

@@ -56,6 +56,26 @@ test "each warning comes once, for any cell under any such heading that isn't bl
   expect run.exit_code == 0 and run.stderr == stderr
 }
 
+test "the warning comes before those of a shortfall and of an estimate" with scenarios {
+  budget =
+    alder_with(`"installments": 2, "estimates": true`).replace("1000", `1000, "ceiling": 4.999`)
+  parcels = """
+    parcel,class,value,exemptions,estimate,districts
+    1 Oak,Home,150000,,400,Village
+    2 Oak,Home,50000,,250,
+    """
+  stdout = """
+    Parcel,Class,Value,Taxable,General tax,Bill,Installment 1,Installment 2
+    1 Oak,Home,150000.00,150000.00,748.50,748.50,400.00,348.50
+    2 Oak,Home,50000.00,50000.00,249.50,249.50,249.50,0.00
+
+    """
+  stderr = districts_warning
+    + "General is $2.00 short: it needs a rate of 5.00, and its ceiling allows 4.99.\n"
+    + "The estimate for 2 Oak is $0.50 above its bill, so its first installment is $249.50.\n"
+  expect run_on("bills", budget, parcels) == CommandResult { exit_code: 1, stdout, stderr }
+}
+
 test "a run that's refused has no warning" with scenarios {
   parcels = "parcel,class,value,exemptions,districts,estimate\na,Home,0,,Village,300\n"
   expect run_on(each("rates", "bills"), alder, parcels)

@@ -2,7 +2,8 @@
 // are $80,000, $130,000, $0 and $40,500.
 import random
 import server/scenarios { CommandResult, run_command, start_command, write_file }
-import ./harness { in_town, refused }
+import ./alder { alder, alder_with }
+import ./harness { header, in_town, refused, run_on }
 import ./model { Account, Lot, Motion, Question, Questions, Scope, Split, Town }
 
 const budget_json = """
@@ -80,6 +81,54 @@ test "bills that leave a fund short come with a warning" with scenarios {
   })
 }
 
+test "a spreadsheet's export is billed, with its blank rows and its own columns" with scenarios {
+  budget = """
+    \{
+      "town": "Alder", "rate_decimals": 2, "installments": 3,
+      "classes": [\{"name": "Home"}, \{"name": "Farm", "assessed_percent": 50}],
+      "exemptions": [\{"name": "Homestead", "amount": 25000}, \{"name": "Veteran", "percent": 10}],
+      "funds": [\{"name": "General", "needs": 1000}]
+    }
+    """
+  parcels = "\u{feff},,,,\r\nOwner, Value ,PARCEL,Class,Exemptions\r\n"
+    + "Ann,\"$200,000\",1 Oak,home,Homestead; veteran\r\n,,,,\r\n"
+    + "Bo,90000.0100, 2 Oak ,Farm,\r\nCy,20000,3 Oak,Home,Homestead\r\n"
+  stdout = """
+    Parcel,Class,Value,Taxable,General tax,Bill,Installment 1,Installment 2,Installment 3
+    1 Oak,Home,200000.00,155000.00,775.00,775.00,258.34,258.33,258.33
+    2 Oak,Farm,90000.01,45000.01,225.00,225.00,75.00,75.00,75.00
+    3 Oak,Home,20000.00,0.00,0.00,0.00,0.00,0.00,0.00
+
+    """
+  expect run_on("bills", budget, parcels) == CommandResult { stdout }
+}
+
+// Dividing the need by the taxable value would give 1.10.
+test "bills in whole dollars may pay for a fund at a lower rate" with scenarios {
+  budget = alder_with(`"round_to": "dollar"`).replace("1000", "44")
+  parcels = """
+    parcel,class,value,exemptions
+    1 Oak,Home,10000,
+    2 Oak,Home,10000,
+    3 Oak,Home,10000,
+    4 Oak,Home,10000,
+    """
+  stdout = """
+    Alder
+    4 parcels worth $40,000.00, of which $40,000.00 is taxable.
+    Rates are per $1,000 of taxable value, and charges are rounded to the dollar.
+
+    Fund     Rate   Needs  Raises  Surplus
+    General  1.05  $44.00  $44.00    $0.00
+    Total    1.05  $44.00  $44.00    $0.00
+
+    Typical property  Parcel       Value     Taxable    Bill
+    Home              2 Oak   $10,000.00  $10,000.00  $11.00
+
+    """
+  expect run_on("rates", budget, parcels) == CommandResult { stdout }
+}
+
 // The owner has accepted this, as NOTES.md records.
 test "an exemption can push the rates up a step, and with them its own parcel's bill"
     with scenarios {
@@ -108,6 +157,12 @@ test "a mistake is reported with its file" with scenarios {
     write_file("budget", budget_json.replace("Roads", "General"))
     expect run_command("rates budget parcels") == refused(`budget: fund "General" is listed twice`)
   })
+}
+
+test "a value whose point may separate thousands is refused, with its line" with scenarios {
+  message = `parcels: line 4: the value "250.000" isn't dollars and cents from 0 to a trillion`
+  expect run_on("rates", alder, "{header}1 Oak,Home,100000,\n\n2 Oak,Home,250.000,\n")
+    == refused(message)
 }
 
 test "a name can't send control codes to the terminal" with scenarios {
@@ -189,6 +244,70 @@ test "rival cuts that can't both be made are still shown one at a time" with sce
       "together ==\nThat isn't possible: Roads would need -$100.00, which isn't from 0 to a trillion.\n"
     )
   })
+}
+
+test "a report can show a shortfall that's only proposed, and cuts that can't all be made"
+    with scenarios {
+  budget = """
+    \{
+      "town": "Alder", "rate_decimals": 2, "classes": [\{"name": "Home"}],
+      "funds": [\{"name": "General", "needs": 1000}, \{"name": "Roads", "needs": 600, "ceiling": 4}],
+      "amendments": [
+        \{"name": "Plow", "changes": \{"Roads": 300}},
+        \{"name": "Deep cut", "changes": \{"General": -800}},
+        \{"name": "Small cut", "changes": \{"General": -300}}
+      ]
+    }
+    """
+  parcels = """
+    parcel,class,value,exemptions
+    1 Oak,Home,50000,
+    2 Oak,Home,100000,
+    3 Oak,Home,50000,
+    """
+  stdout = """
+    Alder
+    3 parcels worth $200,000.00, of which $200,000.00 is taxable.
+    Rates are per $1,000 of taxable value, and charges are rounded to the cent.
+
+    Fund     Rate      Needs     Raises  Surplus
+    General  5.00  $1,000.00  $1,000.00    $0.00
+    Roads    3.00    $600.00    $600.00    $0.00
+    Total    8.00  $1,600.00  $1,600.00    $0.00
+
+    Typical property  Parcel       Value     Taxable     Bill
+    Home              3 Oak   $50,000.00  $50,000.00  $400.00
+
+    == Amendment: Plow ==
+    Fund      Needs  New rate  Change     Raises   Surplus
+    Roads  +$300.00      4.00   +1.00    $800.00  -$100.00
+    Total  +$300.00      9.00   +1.00  $1,800.00  -$100.00
+    Roads is $100.00 short: it needs a rate of 4.50, and its ceiling allows 4.00.
+
+    Typical property  New bill   Change
+    Home               $450.00  +$50.00
+
+    == Amendment: Deep cut ==
+    Fund        Needs  New rate  Change   Raises  Surplus
+    General  -$800.00      1.00   -4.00  $200.00    $0.00
+    Total    -$800.00      4.00   -4.00  $800.00    $0.00
+
+    Typical property  New bill    Change
+    Home               $200.00  -$200.00
+
+    == Amendment: Small cut ==
+    Fund        Needs  New rate  Change     Raises  Surplus
+    General  -$300.00      3.50   -1.50    $700.00    $0.00
+    Total    -$300.00      6.50   -1.50  $1,300.00    $0.00
+
+    Typical property  New bill   Change
+    Home               $325.00  -$75.00
+
+    == All the amendments together ==
+    That isn't possible: General would need -$100.00, which isn't from 0 to a trillion.
+
+    """
+  expect run_on("rates", budget, parcels) == CommandResult { stdout }
 }
 
 test "adopting an amendment brings the rates and bills that were shown for it" with scenarios {

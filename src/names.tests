@@ -74,6 +74,15 @@ test "a parcel isn't billed again for another gap or an invisible mark in its na
     == refused("parcels: line 3: parcel \"{again}\" is listed twice")
 }
 
+test "a class isn't listed again in another case" with scenarios {
+  budget = alder.replace(`{"name": "Home"}`, `{"name": "Home"}, {"name": "home"}`)
+  expect run_on(
+    "bills",
+    budget,
+    "{header}1 Oak,Home,50000,\n2 Oak,Home,100000,\n3 Oak,Home,50000,\n",
+  ) == refused(`budget: class "home" is listed twice`)
+}
+
 test "a name with a gap still differs from one without" with scenarios {
   run = run_on("bills", alder, "{header}1 Main St,Home,100000,\n1Main St,Home,100000,\n")
   expect run.exit_code == 0 and run.stdout.lines().size == 3
