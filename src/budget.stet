@@ -38,12 +38,6 @@ pub spec fn Change.adds(self, cents: Int, name: Str, funds: [Fund]) -> Bool {
 
 pub data Amendment { name: Text, changes: List<Change> }
 
-// A key that the budget's file may leave out, and the roll's column that's then ignored.
-pub table OptionalKey | column: Str {
-  districts           | "districts"
-  estimates           | "estimate"
-}
-
 pub data Budget {
   town: Text,
   rules: Rules,
@@ -56,7 +50,6 @@ pub data Budget {
   funds: List<Fund>,
   amendments: List<Amendment> = [],  // These are only proposed, so `funds` leaves them out.
   adopted: List<Text> = [],          // The names of the amendments that `funds` includes.
-  omitted: List<OptionalKey> = [],
 }
 
 // Says that it lists no district and limits no exemption, so a parcel has just one taxable value.

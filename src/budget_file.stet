@@ -2,7 +2,8 @@
 import json { Json }
 import ./assessment { Percent, Relief }
 import ./billing { Decimals, Rate, Rounding, Rules }
-import ./budget { Amendment, Budget, Change, Class, Exemption, Fund, OptionalKey, amend }
+import ./budget { Amendment, Budget, Change, Class, Exemption, Fund, amend }
+import ./ignored_columns { IgnoredColumns, OptionalKey }
 import ./installments
 import ./mistake { Mistake }
 import ./names { Names, key_of }
@@ -183,7 +184,6 @@ fn budget_in(file: BudgetFile) -> Budget {
     districts,
     exemptions: [],
     funds: file.funds.map(entry => entry.fund(file.rate_decimals, districts, district_names)),
-    omitted: OptionalKey.all.filter(key => file.omits(key)),
   }
 
   fund_names = budget.fund_names()
@@ -202,12 +202,13 @@ fn budget_in(file: BudgetFile) -> Budget {
   budget
 }
 
-pub fn read_budget(text: Str) -> Budget {
+// Also returns the roll's columns that the file leaves out the keys for.
+pub fn read_budget(text: Str) -> (Budget, IgnoredColumns) {
   claim if succeeds {
-    every amendment in result.amendments { amendment.fits(result.funds) }
+    every amendment in result.0.amendments { amendment.fits(result.0.funds) }
   }
 
   // Strict, since a misspelled "ceiling" that was skipped would let a rate go over it.
   file = json.decode_strict<BudgetFile>(text) catch e { fail Mistake { message: "{e}" } }
-  budget_in(file)
+  (budget_in(file), IgnoredColumns.new(OptionalKey.all.filter(key => file.omits(key))))
 }

@@ -8,14 +8,16 @@ const sample = """
   }
   """
 
+fn budget_of(text: Str) -> Budget { read_budget(text).0 }
+
 // The message that the sample is refused with, after one edit.
 fn refusal(from: Str, to: Str) -> Text {
-  _ = read_budget(sample.replace(from, to)) catch e { return e.message }
+  _ = budget_of(sample.replace(from, to)) catch e { return e.message }
   "accepted"
 }
 
 test "every part of a budget is read" {
-  expect read_budget(sample) == Budget {
+  expect budget_of(sample) == Budget {
     town: "Alder",
     rules: Rules { per: 100, decimals: 3, rounding: :dollar },
     installments: 4,
@@ -34,12 +36,13 @@ test "every part of a budget is read" {
         changes: [Change { fund: 1, cents: 80_00 }, Change { fund: 0, cents: -50 }],
       },
     ],
-    omitted: [:districts, :estimates],
   }
+
+  expect read_budget(sample).1 == IgnoredColumns.new([:districts, :estimates])
 }
 
 test "by default, rates are per 1,000 and bills are to the cent and paid at once" {
-  budget = read_budget(
+  budget = budget_of(
     `{"town": "", "rate_decimals": 2, "classes": [], "funds": [{"name": "A", "needs": 1}]}`
   )
   expect budget.rules == Rules { per: 1000, decimals: 2, rounding: :cent }
@@ -49,7 +52,7 @@ test "by default, rates are per 1,000 and bills are to the cent and paid at once
 test "a budget may have estimates, if there's a later installment to collect the balance" {
   has_estimates = each(false, true)
   text = sample.replace(`"installments": 4`, "\"installments\": 2, \"estimates\": {has_estimates}")
-  expect read_budget(text).has_estimates == has_estimates
+  expect budget_of(text).has_estimates == has_estimates
 
   expect refusal(`"installments": 4`, `"estimates": false`) == "accepted"
   expect refusal(`"installments": 4`, each("", `"installments": 1, `) + `"estimates": true`)
@@ -102,7 +105,7 @@ test "an amendment can't change one fund twice by spelling it another way" {
 }
 
 test "an exemption may list the funds that it counts for" {
-  budget = read_budget(sample.replace(`25000`, `25000, "funds": [" roads", "GENERAL"]`))
+  budget = budget_of(sample.replace(`25000`, `25000, "funds": [" roads", "GENERAL"]`))
   expect budget.exemptions[0].funds == [1, 0] and budget.exemptions[1].funds is none
 }
 
@@ -120,7 +123,7 @@ test "an exemption has to list real funds, at least one and each only once" {
 fn with_districts(names: [Str], paid_by: Str) -> Budget {
   entries = names.map(name => "\{\"name\": \"{name}\"}").join(",")
   text = sample.replace(`"funds"`, "\"districts\": [{entries}], \"funds\"")
-  read_budget(text.replace(`"needs": 0`, "\"needs\": 0, \"district\": \"{paid_by}\""))
+  budget_of(text.replace(`"needs": 0`, "\"needs\": 0, \"district\": \"{paid_by}\""))
 }
 
 test "a fund may name the district that pays it" {

@@ -5,6 +5,7 @@ import system
 import ./bills_csv
 import ./budget { Budget }
 import ./budget_file
+import ./ignored_columns { IgnoredColumns }
 import ./mistake { Mistake }
 import ./plan { Plan }
 import ./report
@@ -50,15 +51,28 @@ fn read_text(file: cli.File) -> Text {
   io.read_text(file.path()) catch e { fail Mistake { message: "{e.unquoted()}" } }
 }
 
-fn load_budget(inputs: Inputs) -> Budget {
-  text = read_text(inputs.budget)
-  proposed = budget_file.read_budget(text) catch e { fail e.at(inputs.budget.text()) }
-  proposed.adopting(inputs.adopt) catch e { fail e.at("--adopt") }
-}
+// All that's read from the files and the options.
+type Loaded { budget: Budget, roll: Roll, ignored_columns: IgnoredColumns }
 
-fn load_roll(inputs: Inputs, budget: Budget) -> Roll {
-  text = read_text(inputs.parcels)
-  read_roll(text, budget) catch e { fail e.at(inputs.parcels.text()) }
+// `added` are the words of the --add options, which make one more amendment.
+fn load(inputs: Inputs, added: [Text]) -> Loaded {
+  budget_text = read_text(inputs.budget)
+  var (proposed, ignored_columns) = budget_file.read_budget(budget_text) catch e {
+    fail e.at(inputs.budget.text())
+  }
+
+  var budget = proposed.adopting(inputs.adopt) catch e { fail e.at("--adopt") }
+  if not added.is_empty() {
+    amendment = what_if.amendment_from(added, budget) catch e { fail e.at("--add") }
+    budget.amendments.push(amendment)
+  }
+
+  roll_text = read_text(inputs.parcels)
+  roll = read_roll(roll_text, budget, edit ignored_columns) catch e {
+    fail e.at(inputs.parcels.text())
+  }
+
+  Loaded { budget, roll, ignored_columns }
 }
 
 fn warn(lines: Str) {
@@ -66,25 +80,18 @@ fn warn(lines: Str) {
 }
 
 fn print_rates(inputs: Inputs, floor: Floor) -> Plan {
-  var budget = load_budget(inputs)
-  if not floor.add.is_empty() {
-    amendment = what_if.amendment_from(floor.add, budget) catch e { fail e.at("--add") }
-    budget.amendments.push(amendment)
-  }
-
-  roll = load_roll(inputs, budget)
+  Loaded { budget, roll, ignored_columns } = load(inputs, floor.add)
   plan = Plan.new(budget, roll)
   io.with_stdout(print => print(report.hearing_report(budget, roll, plan)))
-  warn(report.ignored_columns(roll))
+  warn(ignored_columns.warnings())
   plan
 }
 
 fn print_bills(inputs: Inputs) -> Plan {
-  budget = load_budget(inputs)
-  roll = load_roll(inputs, budget)
+  Loaded { budget, roll, ignored_columns } = load(inputs, added: [])
   plan = Plan.new(budget, roll)
   io.with_stdout(print => bills_csv.write_bills(budget, roll, plan, print))
-  warn(report.ignored_columns(roll) + report.shortfalls(plan) + report.excess_estimates(roll, plan))
+  warn(ignored_columns.warnings() + report.shortfalls(plan) + report.excess_estimates(roll, plan))
   plan
 }
 

@@ -118,16 +118,6 @@ fn Hearing.rate_table(self) -> Text {
   table_of(rows, labels: if is_uniform { 1 } else { 2 })
 }
 
-// A sentence for each filled column that the budget has no setting for.
-pub fn ignored_columns(roll: Roll) -> Text {
-  var text = ""
-  for key in roll.forgotten {
-    text += "The roll's {key.column} column is ignored, since the budget has no \"{key.name}\".\n"
-  }
-
-  text
-}
-
 // A sentence for each fund that its ceiling holds back.
 pub fn shortfalls(plan: Plan) -> Text {
   var text = ""

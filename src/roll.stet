@@ -2,7 +2,8 @@
 import csv
 import unicode
 import ./assessment { Relief, exact_taxable }
-import ./budget { Budget, OptionalKey }
+import ./budget { Budget }
+import ./ignored_columns { IgnoredColumns }
 import ./levy { Base }
 import ./mistake { Mistake }
 import ./money { Amount, Cents }
@@ -93,8 +94,6 @@ pub proof fn an_exemption_never_adds_taxable_value(
 pub type Roll {
   pub readonly parcels: List<Parcel>,
   pub readonly bases: List<Frozen<Base>>,  // One for each fund, in the budget's order.
-  // The budget omits these, but their columns are filled.
-  pub readonly forgotten: List<OptionalKey>,
 }
   claim every base in @bases { base.size == @parcels.size }
 
@@ -132,7 +131,7 @@ fn first_taxed_alike(fund: Size, budget: Budget) -> Size {
 }
 
 // Fails if some fund has nothing to tax.
-pub fn Roll.new(take parcels: List<Parcel>, budget: Budget, forgotten: [OptionalKey] = []) -> Roll {
+pub fn Roll.new(take parcels: List<Parcel>, budget: Budget) -> Roll {
   claim if succeeds {
     result.parcels == old parcels and result.is_assessed_by(budget)
   }
@@ -153,7 +152,7 @@ pub fn Roll.new(take parcels: List<Parcel>, budget: Budget, forgotten: [Optional
     bases.push(if first < fund { bases[first] } else { Frozen.of(base_for(fund, parcels, budget)) })
   }
 
-  Roll { parcels, bases, forgotten }
+  Roll { parcels, bases }
 }
 
 // A parcel's one taxable value, if the budget is uniform.
@@ -189,7 +188,6 @@ type Columns {
   exemptions: Size,
   districts: Size?,
   estimate: Size?,
-  ignored: List<(OptionalKey, Size)>,  // Those that are ignored only because a key is omitted.
 }
 
 fn column_named(name: Str, keys: [Text]) -> Size {
@@ -203,24 +201,15 @@ fn column_named(name: Str, keys: [Text]) -> Size {
 
 // The exemptions column is required even if it's empty, so that a misspelled heading can't drop
 // them. So are the districts and estimate columns, but only if the budget has those.
-fn Columns.new(headings: [Text], budget: Budget) -> Columns {
-  keys = headings.map(heading => key_of(heading))
-  var ignored = List<(OptionalKey, Size)>()
-  for column, heading in keys {
-    if budget.omitted.first_where(key => key.column == heading) is some(key) {
-      ignored.push((key, column))
-    }
-  }
-
+fn Columns.new(keys: [Text], budget: Budget) -> Columns {
   Columns {
-    count: headings.size,
+    count: keys.size,
     parcel: column_named("parcel", keys),
     class: column_named("class", keys),
     value: column_named("value", keys),
     exemptions: column_named("exemptions", keys),
     districts: if budget.districts.is_empty() { none } else { column_named("districts", keys) },
     estimate: if budget.has_estimates { column_named("estimate", keys) } else { none },
-    ignored,
   }
 }
 
@@ -347,16 +336,17 @@ fn next_filled_row(edit reader: csv.Reader) -> Bool {
   false
 }
 
-// Also returns the keys that the budget seems to have forgotten.
-fn read_parcels(text: Str, budget: Budget) -> (List<Parcel>, List<OptionalKey>) {
+fn read_parcels(text: Str, budget: Budget, edit ignored: IgnoredColumns) -> List<Parcel> {
   claim if succeeds {
-    every parcel in result.0 { parcel.fits(budget) }
+    every parcel in result { parcel.fits(budget) }
   }
 
-  var assessor = Assessor.new(budget), parcels = List<Parcel>(), filled = List<OptionalKey>()
+  var assessor = Assessor.new(budget), parcels = List<Parcel>()
   var reader = csv.reader(text.trim_end(), ',')  // It would refuse a last line that ends in a CR.
-  if not next_filled_row(edit reader) { return (parcels, []) }
-  columns = Columns.new(reader.row, budget) catch e { fail e.at("line {reader.line}") }
+  if not next_filled_row(edit reader) { return parcels }
+  headings = reader.row.map(heading => key_of(heading))
+  columns = Columns.new(headings, budget) catch e { fail e.at("line {reader.line}") }
+  ignored.read_header(headings)
   while next_filled_row(edit reader) {
     cells = reader.row
 
@@ -375,25 +365,23 @@ fn read_parcels(text: Str, budget: Budget) -> (List<Parcel>, List<OptionalKey>) 
     }
 
     parcels.push(assessor.assess(row) catch e { fail e.at("line {reader.line}") })
-    for (key, column) in columns.ignored {
-      if not trimmed(cells[column]).is_empty() { filled.push_unique(key) }
-    }
+    ignored.read_row(cells)
   }
 
-  (parcels, budget.omitted.filter(key => filled.has(key)))
+  parcels
 }
 
-pub fn read_roll(text: Str, budget: Budget) -> Roll {
+pub fn read_roll(text: Str, budget: Budget, edit ignored: IgnoredColumns) -> Roll {
   claim if succeeds {
     result.is_assessed_by(budget) and every parcel in result.parcels { parcel.fits(budget) }
   }
 
-  (parcels, forgotten) = read_parcels(text, budget) catch e {
+  parcels = read_parcels(text, budget, edit ignored) catch e {
     fail match e {
       Mistake(mistake) => mistake
       csv.ParseError(error) => Mistake { message: "{error}" }
     }
   }
 
-  Roll.new(parcels, budget, forgotten)
+  Roll.new(parcels, budget)
 }

@@ -16,15 +16,20 @@ const town = Budget {
   funds: [Fund { name: "General", need: 0, ceiling: none }],
 }
 
+fn roll_of(text: Str, budget: Budget) -> Roll {
+  var ignored = IgnoredColumns.new([])
+  read_roll(text, budget, edit ignored)
+}
+
 fn refusal(rows: Str, header: Str = "parcel,class,value,exemptions") -> Text {
-  _ = read_roll("{header}\n{rows}", town) catch e { return e.message }
+  _ = roll_of("{header}\n{rows}", town) catch e { return e.message }
   "accepted"
 }
 
 test "a spreadsheet's export is read, with columns of its own" {
   text = "\u{feff}Owner, Parcel ,Class,Value,Exemptions\r\n"
     + "Ann,1,home,\"$200,000\",Homestead; veteran\r\n,,,,\r\nBo, 2 ,Farm,80000.50,\r\n"
-  roll = read_roll(text, town)
+  roll = roll_of(text, town)
   expect roll.parcels.map(parcel => (parcel.id, parcel.class, parcel.value))
     == [("1", 0, 200_000_00), ("2", 1, 80_000_50)]
   expect roll.bases[0].value == [155_000_00, 40_000_25]
@@ -48,7 +53,7 @@ test "other columns are ignored even if they share a heading" {
 }
 
 test "a blank line inside a quoted cell is part of that cell" {
-  roll = read_roll("parcel,class,value,exemptions\n\"a\n , \nb\",Home,1,", town)
+  roll = roll_of("parcel,class,value,exemptions\n\"a\n , \nb\",Home,1,", town)
   expect roll.parcels[0].id == "a\n , \nb"
 }
 
@@ -116,16 +121,15 @@ const school_town = Budget {
 
 test "each fund's taxable value is after just the exemptions that count for it" {
   rows = "a,Home,200000,Homestead;Veteran\nb,Farm,200000,Senior;Veteran\nc,Home,70000,Senior"
-  roll = read_roll("parcel,class,value,exemptions\n{rows}", school_town)
+  roll = roll_of("parcel,class,value,exemptions\n{rows}", school_town)
   expect roll.bases[0].value == [155_000_00, 90_000_00, 70_000_00]
   expect roll.bases[1].value == [175_000_00, 20_000_00, 0]
 }
 
 test "a fund whose exemptions leave it nothing to tax is named" {
-  expect read_roll(
-    "parcel,class,value,exemptions\na,Home,70000,Senior",
-    school_town,
-  ) fails Mistake { message: `no parcel has any taxable value for fund "School"` }
+  expect roll_of("parcel,class,value,exemptions\na,Home,70000,Senior", school_town) fails Mistake {
+    message: `no parcel has any taxable value for fund "School"`,
+  }
 }
 
 const village_town = Budget {
@@ -135,7 +139,7 @@ const village_town = Budget {
 }
 
 fn village_roll(rows: Str, last_columns: Str = ",Districts") -> Roll {
-  read_roll("parcel,class,value,exemptions{last_columns}\n{rows}", village_town)
+  roll_of("parcel,class,value,exemptions{last_columns}\n{rows}", village_town)
 }
 
 test "a parcel may be in any districts, and has no taxable value outside a fund's" {
@@ -174,7 +178,7 @@ test "there has to be one districts column if the budget has districts, and othe
 const estimating_town = Budget { ..town, installments: 2, has_estimates: true }
 
 fn estimates_in(rows: Str, last_columns: Str = ", Estimate") -> List<Amount?> {
-  roll = read_roll("parcel,class,value,exemptions{last_columns}\n{rows}", estimating_town)
+  roll = roll_of("parcel,class,value,exemptions{last_columns}\n{rows}", estimating_town)
   roll.parcels.map(parcel => parcel.estimate)
 }
 
@@ -204,7 +208,7 @@ test "there has to be one estimate column if the budget has estimates, and other
     message: `line 1: column "estimate" is listed twice`,
   }
 
-  roll = read_roll("parcel,class,value,exemptions,estimate,Estimate\na,Home,1,,1,not sent", town)
+  roll = roll_of("parcel,class,value,exemptions,estimate,Estimate\na,Home,1,,1,not sent", town)
   expect roll.parcels[0].estimate is none
 }
 
@@ -290,13 +294,14 @@ test "however a roll is exported, each row becomes its parcel" (drawn: Sheet) {
   // Each set of these has a different worth.
   exemptions = List.filled_by(6, at => Exemption { name: "E{at}", relief: :amount(2.pow(at)) })
   budget = Budget { ..town, exemptions }
+  var ignored = IgnoredColumns.new([])
   has_notes = not sheet.others.is_empty()
   if sheet.lots.any(lot => could_be_dittos(lot.id) or (has_notes and could_be_dittos(lot.note))) {
-    expect read_parcels(sheet.text(), budget) fails Mistake { .. }
+    expect read_parcels(sheet.text(), budget, edit ignored) fails Mistake { .. }
     return
   }
 
-  (parcels, _) = read_parcels(sheet.text(), budget)
+  parcels = read_parcels(sheet.text(), budget, edit ignored)
   expect parcels.size == sheet.lots.size
   for at, lot in sheet.lots {
     var taxable: Int = if lot.is_farm { (lot.value + 1) / 2 } else { lot.value }

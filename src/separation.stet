@@ -128,8 +128,7 @@ pub proof fn an_estimate_changes_only_installments(
 ) {
   require is_run(plan, budget, roll), is_run(other_plan, other_budget, other_roll)
   require budget.installments > 1  // With only one, `estimates` is refused.
-  require other_budget
-    == Budget { ..budget, has_estimates: other_budget.has_estimates, omitted: other_budget.omitted }
+  require other_budget == Budget { ..budget, has_estimates: other_budget.has_estimates }
   require roll.parcels.size == other_roll.parcels.size, place < roll.parcels.size
   require every at, parcel in roll.parcels {
     parcel == Parcel { ..other_roll.parcels[at], estimate: parcel.estimate }
