@@ -1,5 +1,6 @@
 // A column of the roll is ignored if the budget leaves out the key that would ask for it. If that
 // column is filled, the key may have been forgotten, so the clerk is warned.
+import ./csv_rows { Rows }
 import ./names { trimmed }
 
 // A key that the budget's file may leave out, and the heading of the column that's then ignored.
@@ -19,19 +20,18 @@ pub fn IgnoredColumns.new(keys: [OptionalKey]) -> IgnoredColumns {
   IgnoredColumns { columns: keys.map(key => IgnoredColumn { key }) }
 }
 
-// `headings` are as `key_of` gives them.
-pub fn IgnoredColumns.read_header(edit self, headings: [Text]) {
+pub fn IgnoredColumns.read_header(edit self, rows: Rows) {
   for edit column in @columns {
-    for position, heading in headings {
+    for position, heading in rows.headings {
       if heading == column.key.heading { column.positions.push(position) }
     }
   }
 }
 
-pub fn IgnoredColumns.read_row(edit self, cells: [Text]) {
+pub fn IgnoredColumns.read_row(edit self, rows: Rows) {
   for edit column in @columns {
     if column.is_filled { continue }
-    column.is_filled = column.positions.any(position => not trimmed(cells[position]).is_empty())
+    column.is_filled = column.positions.any(position => not trimmed(rows.cell(position)).is_empty())
   }
 }
 

@@ -1,13 +1,12 @@
 // The town's parcels, read from a CSV file. README.md describes it.
-import csv
-import unicode
 import ./assessment { Relief, exact_taxable }
 import ./budget { Budget }
+import ./csv_rows { Rows }
 import ./ignored_columns { IgnoredColumns }
 import ./levy { Base }
 import ./mistake { Mistake }
 import ./money { Amount, Cents }
-import ./names { Names, is_unseen, key_of, trimmed }
+import ./names { Names, key_of, trimmed }
 
 // `class`, `exemptions` and `districts` are positions in the budget's lists.
 pub data Parcel {
@@ -179,9 +178,8 @@ pub fn Roll.taxable_total(self, fund: Size) -> Cents { @bases[fund].sum(taxable 
 // The cells of one row that matter.
 type Row { parcel: Str, class: Str, value: Str, exemptions: Str, districts: Str, estimate: Str? }
 
-// Where those cells are, and how many a row has in all.
+// Where those cells are.
 type Columns {
-  count: Size,
   parcel: Size,
   class: Size,
   value: Size,
@@ -190,26 +188,27 @@ type Columns {
   estimate: Size?,
 }
 
-fn column_named(name: Str, keys: [Text]) -> Size {
-  if keys.count(key => key == name) > 1 {
-    fail Mistake { message: "column \"{name}\" is listed twice" }
-  }
-
-  keys.find_where(key => key == name)
-    else fail Mistake { message: "there's no column named \"{name}\"" }
-}
-
 // The exemptions column is required even if it's empty, so that a misspelled heading can't drop
 // them. So are the districts and estimate columns, but only if the budget has those.
-fn Columns.new(keys: [Text], budget: Budget) -> Columns {
+fn Columns.new(rows: Rows, budget: Budget) -> Columns {
   Columns {
-    count: keys.size,
-    parcel: column_named("parcel", keys),
-    class: column_named("class", keys),
-    value: column_named("value", keys),
-    exemptions: column_named("exemptions", keys),
-    districts: if budget.districts.is_empty() { none } else { column_named("districts", keys) },
-    estimate: if budget.has_estimates { column_named("estimate", keys) } else { none },
+    parcel: rows.column_named("parcel"),
+    class: rows.column_named("class"),
+    value: rows.column_named("value"),
+    exemptions: rows.column_named("exemptions"),
+    districts: if budget.districts.is_empty() { none } else { rows.column_named("districts") },
+    estimate: if budget.has_estimates { rows.column_named("estimate") } else { none },
+  }
+}
+
+fn Columns.current_row(self, rows: Rows) -> Row {
+  Row {
+    parcel: rows.cell(@parcel),
+    class: rows.cell(@class),
+    value: rows.cell(@value),
+    exemptions: rows.cell(@exemptions),
+    districts: if @districts is some(column) { rows.cell(column) } else { "" },
+    estimate: if @estimate is some(column) { rows.cell(column) } else { none },
   }
 }
 
@@ -312,60 +311,18 @@ fn Assessor.assess(edit self, row: Row) -> Parcel {
   Parcel { id: trimmed(row.parcel), class, value, exemptions, districts, estimate }
 }
 
-fn has_line_break(text: Str) -> Bool { text.has('\n') or text.has('\r') }
-
-// To CSV, a ditto mark (") opens a quoted cell that runs on to the next one. Such a cell starts
-// with whatever ended the mark's own cell, which is a comma or a line break.
-fn is_opened_by_ditto(cell: Str) -> Bool {
-  if not has_line_break(cell) { return false }
-  (lead, rest) = unicode.split_prefix_where(cell, is_unseen)
-  has_line_break(lead) or rest.starts_with(",")
-}
-
-// Spreadsheets leave blank rows, even above the header. This returns false if only those are left.
-fn next_filled_row(edit reader: csv.Reader) -> Bool {
-  while reader.next() {
-    if reader.row.any(cell => is_opened_by_ditto(cell)) {
-      message = `a cell seems to be a ditto mark ("), which would hide the rows below it`
-      fail Mistake { message }.at("line {reader.line}")
-    }
-
-    if not reader.row.all(cell => cell.is_blank()) { return true }
-  }
-
-  false
-}
-
 fn read_parcels(text: Str, budget: Budget, edit ignored: IgnoredColumns) -> List<Parcel> {
   claim if succeeds {
     every parcel in result { parcel.fits(budget) }
   }
 
   var assessor = Assessor.new(budget), parcels = List<Parcel>()
-  var reader = csv.reader(text.trim_end(), ',')  // It would refuse a last line that ends in a CR.
-  if not next_filled_row(edit reader) { return parcels }
-  headings = reader.row.map(heading => key_of(heading))
-  columns = Columns.new(headings, budget) catch e { fail e.at("line {reader.line}") }
-  ignored.read_header(headings)
-  while next_filled_row(edit reader) {
-    cells = reader.row
-
-    // An extra cell may be the only sign that a comma has split a value.
-    if cells.size != columns.count {
-      fail csv.ParseError { line: reader.line, kind: :wrong_cell_count }
-    }
-
-    row = Row {
-      parcel: cells[columns.parcel].trim(),
-      class: cells[columns.class].trim(),
-      value: cells[columns.value].trim(),
-      exemptions: cells[columns.exemptions],
-      districts: if columns.districts is some(column) { cells[column] } else { "" },
-      estimate: if columns.estimate is some(column) { cells[column].trim() } else { none },
-    }
-
-    parcels.push(assessor.assess(row) catch e { fail e.at("line {reader.line}") })
-    ignored.read_row(cells)
+  var rows = Rows.open(text) else return parcels
+  columns = Columns.new(rows, budget) catch e { fail e.at(rows.line()) }
+  ignored.read_header(rows)
+  while rows.next() {
+    parcels.push(assessor.assess(columns.current_row(rows)) catch e { fail e.at(rows.line()) })
+    ignored.read_row(rows)
   }
 
   parcels
@@ -376,12 +333,5 @@ pub fn read_roll(text: Str, budget: Budget, edit ignored: IgnoredColumns) -> Rol
     result.is_assessed_by(budget) and every parcel in result.parcels { parcel.fits(budget) }
   }
 
-  parcels = read_parcels(text, budget, edit ignored) catch e {
-    fail match e {
-      Mistake(mistake) => mistake
-      csv.ParseError(error) => Mistake { message: "{error}" }
-    }
-  }
-
-  Roll.new(parcels, budget)
+  Roll.new(read_parcels(text, budget, edit ignored), budget)
 }

@@ -2,6 +2,7 @@ import random
 import ./billing { Rules }
 import ./budget { Class, Exemption, Fund }
 import ./harness { quoted }
+import ./names { is_unseen }
 import ./unseen { Space, text_of }
 
 const town = Budget {
