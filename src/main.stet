@@ -9,7 +9,8 @@ import ./ignored_columns { IgnoredColumns }
 import ./mistake { Mistake }
 import ./plan { Plan }
 import ./report
-import ./roll { Roll, read_roll }
+import ./roll { Roll }
+import ./roll_file
 import ./what_if
 
 // Finds the lowest printable property tax rates that fund a budget.
@@ -68,7 +69,7 @@ fn load(inputs: Inputs, added: [Text]) -> Loaded {
   }
 
   roll_text = read_text(inputs.parcels)
-  roll = read_roll(roll_text, budget, edit ignored_columns) catch e {
+  roll = roll_file.read_roll(roll_text, budget, edit ignored_columns) catch e {
     fail e.at(inputs.parcels.text())
   }
 
