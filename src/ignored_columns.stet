@@ -1,7 +1,7 @@
 // A column of the roll is ignored if the budget leaves out the key that would ask for it. If that
 // column is filled, the key may have been forgotten, so the clerk is warned.
 import ./csv_rows { Rows }
-import ./names { trimmed }
+import ./names { looks_empty }
 
 // A key that the budget's file may leave out, and the heading of the column that's then ignored.
 pub table OptionalKey | heading: Str {
@@ -31,7 +31,7 @@ pub fn IgnoredColumns.read_header(edit self, rows: Rows) {
 pub fn IgnoredColumns.read_row(edit self, rows: Rows) {
   for edit column in @columns {
     if column.is_filled { continue }
-    column.is_filled = column.positions.any(position => not trimmed(rows.cell(position)).is_empty())
+    column.is_filled = column.positions.any(position => not looks_empty(rows.cell(position)))
   }
 }
 

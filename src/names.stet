@@ -5,7 +5,12 @@ import ./mistake { Mistake }
 pub fn is_unseen(char: Char) -> Bool { char.is_space() or unicode.is_default_ignorable(char) }
 
 // Drops the outer spaces, and the invisible marks that come with pasted text.
-pub fn trimmed(name: Str) -> Str { unicode.trim_where(name, is_unseen) }
+pub fn trim_unseen(name: Str) -> Str { unicode.trim_where(name, is_unseen) }
+
+// This covers more than `is_blank` does, such as direction marks and soft hyphens. It's for
+// deciding that a cell isn't worth a warning. Skipping a row or taking an estimate for zero changes
+// the bills, so those go by `is_blank`, and a cell that only looks empty is refused there.
+pub fn looks_empty(text: Str) -> Bool { trim_unseen(text).is_empty() }
 
 // Two names are the same if their keys are.
 pub fn key_of(name: Str) -> Text {

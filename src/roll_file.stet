@@ -4,7 +4,7 @@ import ./csv_rows { Rows }
 import ./ignored_columns { IgnoredColumns }
 import ./mistake { Mistake }
 import ./money { Amount }
-import ./names { Names, key_of, trimmed }
+import ./names { Names, key_of, trim_unseen }
 import ./roll { Parcel, Roll }
 
 // The cells of one row that matter.
@@ -69,7 +69,7 @@ fn ParcelReader.new(budget: Budget) -> ParcelReader {
 fn names_in(cell: Str) -> List<Str> {
   var names = List<Str>()
   for part in cell.split(';') {
-    name = trimmed(part)
+    name = trim_unseen(part)
     if not name.is_empty() { names.push(name) }
   }
 
@@ -113,7 +113,7 @@ fn ParcelReader.parcel_in(edit self, row: Row) -> Parcel {
 
   // The value, the class, the exemptions and the districts are those that the row names.
   claim if succeeds {
-    result.id == trimmed(row.parcel)
+    result.id == trim_unseen(row.parcel)
       and money.parse_amount(row.value) == result.value
       and key_of(@budget.classes[result.class].name) == key_of(row.class)
   }
@@ -134,13 +134,15 @@ fn ParcelReader.parcel_in(edit self, row: Row) -> Parcel {
     if cell.is_blank() { result.estimate == 0 } else { result.estimate == money.parse_amount(cell) }
   }
 
+  // The message for a repeated name quotes its cell, with any invisible marks. So those around the
+  // name are only dropped below, for printing.
   @seen.add(row.parcel)
   class = @classes.position(row.class)
   value = amount_in(row.value, "value")
   exemptions = @exemptions.positions_of(names_in(row.exemptions))
   districts = @find_districts(names_in(row.districts))
   estimate = row.estimate.map(cell => estimate_in(cell))
-  Parcel { id: trimmed(row.parcel), class, value, exemptions, districts, estimate }
+  Parcel { id: trim_unseen(row.parcel), class, value, exemptions, districts, estimate }
 }
 
 fn read_parcels(text: Str, budget: Budget, edit ignored: IgnoredColumns) -> List<Parcel> {

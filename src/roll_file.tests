@@ -193,6 +193,14 @@ test "a blank estimate is zero" {
   expect estimates_in("a,Home,1,,{blank}\nb,Home,1,,7\nc,Home,1,,{blank}") == [0, 7_00, 0]
 }
 
+test "a row or an estimate that only looks empty is refused" {
+  mark = each("\u{200e}", "\u{ad}")
+  expect refusal("a,Home,1,\n{mark},,,") == "line 3: every parcel needs a name"
+  expect estimates_in("a,Home,1,,{mark}") fails Mistake {
+    message: "line 2: the estimate \"{mark}\" isn't dollars and cents from 0 to a trillion",
+  }
+}
+
 test "an estimate that isn't an amount is refused, with its line" {
   cell = each("-5", "not sent", "$", "1.234", "250.000", "12,50", "1000000000000.01")
   expect estimates_in("a,Home,1,,1\n\nb,Home,1,,\"{cell}\"") fails Mistake {
@@ -310,7 +318,7 @@ test "however a roll is exported, each row becomes its parcel" (drawn: Sheet) {
       if has { taxable -= 2.pow(bit) }
     }
 
-    expect parcels[at].id == trimmed(lot.id) and (parcels[at].class == 1) == lot.is_farm
+    expect parcels[at].id == trim_unseen(lot.id) and (parcels[at].class == 1) == lot.is_farm
     expect parcels[at].value == lot.value and parcels[at].taxable(0, budget) == max(taxable, 0)
   }
 }
