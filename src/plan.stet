@@ -247,8 +247,16 @@ pub fn Plan.revenue(self) -> Cents {
   @funds.sum(line => line.levy.revenue)
 }
 
-// Without an estimate, the whole bill is split evenly.
-pub fn Plan.bill(self, place: Size, estimate: Amount? = none) -> Bill {
+// What the parcel's bill comes to, however it's split into installments.
+pub fn Plan.bill_total(self, place: Size) -> Cents {
+  require place < @parcel_count
+  claim result == @exact_bill(place)
+
+  @funds.sum(line => @rules.charge(line.base[place], line.levy.rate))
+}
+
+// The bill as it's sent. `estimate` is the parcel's, and if it has none, the bill is split evenly.
+pub fn Plan.bill(self, place: Size, estimate: Amount?) -> Bill {
   require place < @parcel_count, estimate is none or @installments > 1
   claim result.total == @exact_bill(place)
   claim result.charges.size == @funds.size and result.charges.sum() == result.total

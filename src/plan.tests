@@ -17,7 +17,8 @@ test "each fund has its own rate, and a bill has a line for each" {
   plan = plan_for([general, roads])
   expect plan.rate() == 7_01 and plan.need() == 1_501_00 and plan.revenue() == 1_402_00
   expect plan.funds.map(line => line.surplus()) == [1_00, -100_00]
-  expect plan.bill(0)
+  expect plan.bill_total(0) == 701_00
+  expect plan.bill(0, estimate: none)
     == Bill { charges: [501_00, 200_00], total: 701_00, installments: [233_67, 233_67, 233_66] }
 }
 

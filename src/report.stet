@@ -137,7 +137,7 @@ pub fn excess_estimates(roll: Roll, plan: Plan) -> Text {
   var text = ""
   for place, parcel in roll.parcels {
     estimate = parcel.estimate else continue
-    bill = plan.bill(place).total
+    bill = plan.bill_total(place)
     if estimate <= bill { continue }
     excess = "is {dollars(estimate - bill)} above its bill"
     outcome = "so its first installment is {dollars(bill)}"
@@ -175,7 +175,7 @@ fn Hearing.typical_table(self) -> Text {
     parcel = @roll.parcels[place]
     var cells = @labels_of(parcel) + [parcel.id, dollars(parcel.value)]
     if @budget.is_uniform() { cells.push(dollars(@roll.taxable(place))) }
-    rows.push(cells + [dollars(@plan.bill(place).total)])
+    rows.push(cells + [dollars(@plan.bill_total(place))])
   }
 
   table_of(rows, labels: @label_headings().size + 1)
@@ -219,8 +219,8 @@ fn Hearing.area_changes(self, amended: Plan) -> Text {
 fn Hearing.bill_changes(self, amended: Plan) -> Text {
   var rows: List<List<Text>> = [@label_headings() + ["New bill", "Change"]]
   for place in @examples {
-    before = @plan.bill(place).total
-    after = amended.bill(place).total
+    before = @plan.bill_total(place)
+    after = amended.bill_total(place)
     rows.push(@labels_of(@roll.parcels[place]) + [dollars(after), dollar_change(after - before)])
   }
 

@@ -31,8 +31,7 @@ fn rank(place: Size, plan: Plan) -> Rank {
   claim result.0 == plan.exact_bill(place) and result.2 == place
   claim result.1 == plan.funds.sum(line => line.taxable_at(place))
 
-  bill = plan.funds.sum(line => plan.rules.charge(line.base[place], line.levy.rate))
-  (bill, plan.funds.sum(line => i128(line.base[place])), place)
+  (plan.bill_total(place), plan.funds.sum(line => i128(line.base[place])), place)
 }
 
 // Of two in the middle it's the first, so that the bill is one that somebody really gets.
