@@ -58,26 +58,28 @@ pub fn Budget.is_uniform(self) -> Bool {
 }
 
 // Each of these fails if a name is blank or repeated.
-pub fn Budget.class_names(self) -> Names { Names.of("class", @classes.map(class => class.name)) }
-
-pub fn Budget.district_names(self) -> Names { Names.of("district", @districts) }
-
-pub fn Budget.exemption_names(self) -> Names {
-  Names.of("exemption", @exemptions.map(exemption => exemption.name))
+pub fn names_of_classes(classes: [Class]) -> Names {
+  Names.of("class", classes.map(class => class.name))
 }
 
-pub fn Budget.fund_names(self) -> Names {
-  claim if succeeds { result.keys == @funds.map(fund => key_of(fund.name)) }
+pub fn names_of_districts(districts: [Text]) -> Names { Names.of("district", districts) }
 
-  Names.of("fund", @funds.map(fund => fund.name))
+pub fn names_of_exemptions(exemptions: [Exemption]) -> Names {
+  Names.of("exemption", exemptions.map(exemption => exemption.name))
 }
 
-pub fn Budget.amendment_names(self) -> Names {
+pub fn names_of_funds(funds: [Fund]) -> Names {
+  claim if succeeds { result.keys == funds.map(fund => key_of(fund.name)) }
+
+  Names.of("fund", funds.map(fund => fund.name))
+}
+
+pub fn names_of_amendments(amendments: [Amendment]) -> Names {
   claim if succeeds {
-    result.keys == @amendments.map(amendment => key_of(amendment.name))
+    result.keys == amendments.map(amendment => key_of(amendment.name))
   }
 
-  Names.of("amendment", @amendments.map(amendment => amendment.name))
+  Names.of("amendment", amendments.map(amendment => amendment.name))
 }
 
 pub spec fn exact_change(changes: [Change], fund: Int) -> Int {
@@ -131,6 +133,13 @@ pub fn amend(funds: [Fund], changes: [Change]) -> List<Fund> {
   amended
 }
 
+// Fails if these changes, by themselves, would take a fund's need below zero or above a trillion.
+pub fn refuse_if_impossible(funds: [Fund], changes: [Change]) {
+  claim succeeds == is_possible(funds, changes)
+
+  _ = amend(funds, changes)
+}
+
 pub spec fn changes_in(amendments: [Amendment]) -> [Change] {
   amendments.flat_map(amendment => amendment.changes)
 }
@@ -170,11 +179,11 @@ pub fn Budget.adopting(self, passed: [Text]) -> Budget {
   }
 
   // It's refused just for a name that's unknown, or for needs that are impossible.
-  claim if @amendment_names() returns names {
+  claim if names_of_amendments(@amendments) returns names {
     succeeds == (keys.all(key => names.keys.has(key)) and is_possible(@funds, changes_in(carried)))
   }
 
-  known = @amendment_names()
+  known = names_of_amendments(@amendments)
   positions = passed.map(name => known.position(name))
   prove every at, amendment in @amendments { positions.has(at) == amendment.is_among(keys) }
   var changes = List<Change>(), adopted = @adopted, still_proposed = List<Amendment>()

@@ -2,7 +2,7 @@
 import json { Json }
 import ./assessment { Percent, Relief }
 import ./billing { Decimals, Rate, Rounding, Rules }
-import ./budget { Amendment, Budget, Change, Class, Exemption, Fund, amend }
+import ./budget { Amendment, Budget, Change, Class, Exemption, Fund, refuse_if_impossible }
 import ./ignored_columns { IgnoredColumns, OptionalKey }
 import ./installments
 import ./mistake { Mistake }
@@ -130,8 +130,19 @@ fn AmendmentEntry.amendment(self, funds: [Fund], fund_names: Names) -> Amendment
     named.add(fund)  // JSON takes "roads" and "Roads" for different keys.
   }
 
-  _ = amend(funds, changes)  // Each has to be possible by itself.
+  refuse_if_impossible(funds, changes)
   Amendment { name: @name, changes }
+}
+
+// The names of funds and districts are checked earlier, since other entries refer to those.
+fn refuse_blank_or_repeated_names(
+  classes: [Class],
+  exemptions: [Exemption],
+  amendments: [Amendment],
+) {
+  _ = budget.names_of_classes(classes)
+  _ = budget.names_of_exemptions(exemptions)
+  _ = budget.names_of_amendments(amendments)
 }
 
 fn budget_in(file: BudgetFile) -> Budget {
@@ -171,35 +182,28 @@ fn budget_in(file: BudgetFile) -> Budget {
   }
 
   districts: List<Text> = (file.districts else []).map(entry => entry.name)
-  district_names = Names.of("district", districts)
-  var budget = Budget {
+  district_names = budget.names_of_districts(districts)
+  funds = file.funds.map(entry => entry.fund(file.rate_decimals, districts, district_names))
+  fund_names = budget.names_of_funds(funds)
+  exemptions = file.exemptions.map(entry => entry.exemption(funds, fund_names))
+  amendments = file.amendments.map(entry => {
+    entry.amendment(funds, fund_names) catch e { fail e.at("amendment \"{entry.name}\"") }
+  })
+
+  classes =
+    file.classes.map(entry => Class { name: entry.name, assessed_at: entry.assessed_percent })
+  refuse_blank_or_repeated_names(classes, exemptions, amendments)
+  Budget {
     town: file.town,
     rules: Rules { per: file.rate_per, decimals: file.rate_decimals, rounding: file.round_to },
     installments: file.installments,
     has_estimates,
-    classes: file.classes.map(entry => Class {
-      name: entry.name,
-      assessed_at: entry.assessed_percent,
-    }),
+    classes,
     districts,
-    exemptions: [],
-    funds: file.funds.map(entry => entry.fund(file.rate_decimals, districts, district_names)),
+    exemptions,
+    funds,
+    amendments,
   }
-
-  fund_names = budget.fund_names()
-  budget.exemptions = file.exemptions.map(entry => entry.exemption(budget.funds, fund_names))
-  for entry in file.amendments {
-    amendment = entry.amendment(budget.funds, fund_names) catch e {
-      fail e.at("amendment \"{entry.name}\"")
-    }
-
-    budget.amendments.push(amendment)
-  }
-
-  _ = budget.class_names()
-  _ = budget.exemption_names()
-  _ = budget.amendment_names()
-  budget
 }
 
 // Also returns the roll's columns that the file leaves out the keys for.

@@ -1,5 +1,5 @@
 // Turns the rows of the roll's CSV file into parcels. README.md describes the file.
-import ./budget { Budget }
+import ./budget { Budget, names_of_classes, names_of_districts, names_of_exemptions }
 import ./csv_rows { Rows }
 import ./ignored_columns { IgnoredColumns }
 import ./mistake { Mistake }
@@ -59,9 +59,9 @@ type ParcelReader {
 fn ParcelReader.new(budget: Budget) -> ParcelReader {
   ParcelReader {
     budget,
-    classes: budget.class_names(),
-    exemptions: budget.exemption_names(),
-    districts: budget.district_names(),
+    classes: names_of_classes(budget.classes),
+    exemptions: names_of_exemptions(budget.exemptions),
+    districts: names_of_districts(budget.districts),
     seen: Names.of("parcel", []),
   }
 }

@@ -1,5 +1,5 @@
 // An amendment from the floor of the hearing, which is typed on the command line.
-import ./budget { Amendment, Budget, Change, amend }
+import ./budget { Amendment, Budget, Change, names_of_funds, refuse_if_impossible }
 import ./mistake { Mistake }
 import ./money { Cents }
 
@@ -27,7 +27,7 @@ pub fn amendment_from(words: [Text], budget: Budget) -> Amendment {
     }
   }
 
-  fund_names = budget.fund_names()
+  fund_names = names_of_funds(budget.funds)
   var changes = List<Change>()
   for word in words {
     (name, cents) = parse_word(word)
@@ -35,7 +35,7 @@ pub fn amendment_from(words: [Text], budget: Budget) -> Amendment {
     changes.push(Change { fund: fund_names.position(name), cents })
   }
 
-  _ = amend(budget.funds, changes)
+  refuse_if_impossible(budget.funds, changes)
   parts =
     changes.map(change => "{budget.funds[change.fund].name} {money.dollar_change(change.cents)}")
   Amendment { name: parts.join(", "), changes }
