@@ -5,6 +5,7 @@ import system
 import ./bills_csv
 import ./budget { Budget }
 import ./budget_file
+import ./estimates { excess_estimates }
 import ./ignored_columns { IgnoredColumns }
 import ./mistake { Mistake }
 import ./plan { Plan }
@@ -92,7 +93,7 @@ fn print_bills(inputs: Inputs) -> Plan {
   Loaded { budget, roll, ignored_columns } = load(inputs, added: [])
   plan = Plan.new(budget, roll)
   io.with_stdout(print => bills_csv.write_bills(budget, roll, plan, print))
-  warn(ignored_columns.warnings() + report.shortfalls(plan) + report.excess_estimates(roll, plan))
+  warn(ignored_columns.warnings() + report.shortfalls(plan) + excess_estimates(roll, plan))
   plan
 }
 

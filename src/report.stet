@@ -1,11 +1,11 @@
 // The report for the hearing.
-import printf
 import unicode { Align }
 import ./areas { Area, area_name, areas_of }
 import ./billing { Rules }
 import ./budget { Budget, Change }
 import ./levy { exact_revenue }
 import ./money { Cents, dollar_change, dollars }
+import ./plain_text { line_of }
 import ./plan { Plan }
 import ./roll { Parcel, Roll }
 import ./typical
@@ -33,9 +33,6 @@ fn table_of(rows: [List<Text>], labels: Int) -> Text {
   alignments.grow_to(rows[0].size, Align.right)
   unicode.format_table(rows, alignments)
 }
-
-// A name from a file may have characters that a terminal would act on.
-fn line_of(text: Str) -> Text { "{printf.replace_control_chars(text)}\n" }
 
 fn heading(budget: Budget, roll: Roll) -> Text {
   parcels = roll.parcels.size.with_noun("parcel", "parcels")
@@ -127,21 +124,6 @@ pub fn shortfalls(plan: Plan) -> Text {
     allowed = plan.rules.rate_text(line.levy.rate)
     reason = "it needs a rate of {needed}, and its ceiling allows {allowed}"
     text += line_of("{line.fund.name} is {dollars(-line.surplus())} short: {reason}.")
-  }
-
-  text
-}
-
-// A sentence for each parcel that was asked for more than it owes, which its row doesn't show.
-pub fn excess_estimates(roll: Roll, plan: Plan) -> Text {
-  var text = ""
-  for place, parcel in roll.parcels {
-    estimate = parcel.estimate else continue
-    bill = plan.bill_total(place)
-    if estimate <= bill { continue }
-    excess = "is {dollars(estimate - bill)} above its bill"
-    outcome = "so its first installment is {dollars(bill)}"
-    text += line_of("The estimate for {parcel.id} {excess}, {outcome}.")
   }
 
   text
