@@ -7,6 +7,7 @@ import ./budget { Budget }
 import ./budget_file
 import ./estimates { excess_estimates }
 import ./ignored_columns { IgnoredColumns }
+import ./layout
 import ./mistake { Mistake }
 import ./plan { Plan }
 import ./report
@@ -92,7 +93,8 @@ fn print_rates(inputs: Inputs, floor: Floor) -> Plan {
 fn print_bills(inputs: Inputs) -> Plan {
   Loaded { budget, roll, ignored_columns } = load(inputs, added: [])
   plan = Plan.new(budget, roll)
-  io.with_stdout(print => bills_csv.write_bills(budget, roll, plan, print))
+  columns = layout.bill_columns(budget)
+  io.with_stdout(print => bills_csv.write_bills(columns, budget, roll, plan, print))
   warn(ignored_columns.warnings() + report.shortfalls(plan) + excess_estimates(roll, plan))
   plan
 }

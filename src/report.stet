@@ -156,7 +156,7 @@ fn Hearing.typical_table(self) -> Text {
   for place in @examples {
     parcel = @roll.parcels[place]
     var cells = @labels_of(parcel) + [parcel.id, dollars(parcel.value)]
-    if @budget.is_uniform() { cells.push(dollars(@roll.taxable(place))) }
+    if @budget.is_uniform() { cells.push(dollars(@roll.taxable(place, 0))) }
     rows.push(cells + [dollars(@plan.bill_total(place))])
   }
 

@@ -151,8 +151,9 @@ pub fn Roll.new(take parcels: List<Parcel>, budget: Budget) -> Roll {
   Roll { parcels, bases }
 }
 
-// A parcel's one taxable value, if the budget is uniform.
-pub fn Roll.taxable(self, place: Size) -> Amount { @bases[0][place] }
+pub fn Roll.taxable(self, place: Size, fund: Size) -> Amount { @bases[fund][place] }
+
+pub fn Roll.taxable_total(self, fund: Size) -> Cents { @bases[fund].sum(taxable => i128(taxable)) }
 
 pub proof fn a_uniform_budget_has_one_base(roll: Roll, budget: Budget, fund: Size) {
   require roll.is_assessed_by(budget), budget.is_uniform(), fund < budget.funds.size
@@ -169,5 +170,3 @@ pub proof fn a_uniform_budget_has_one_base(roll: Roll, budget: Budget, fund: Siz
     prove counted_for(fund, parcel.exemptions, budget) == counted_for(0, parcel.exemptions, budget)
   }
 }
-
-pub fn Roll.taxable_total(self, fund: Size) -> Cents { @bases[fund].sum(taxable => i128(taxable)) }
