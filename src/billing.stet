@@ -27,6 +27,10 @@ pub fn Rules.full_rate(self) -> Int {
 
 pub fn Rules.rate_text(self, rate: i128) -> Text { money.fixed_point(rate, @decimals) }
 
+pub fn Rules.rate_change_text(self, change: i128) -> Text {
+  money.signed(change, @rate_text(change))
+}
+
 pub spec fn exact_charge(rules: Rules, taxable: Int, rate: Int) -> Int {
   step = rules.rounding.cents * rules.full_rate()
   (2 * taxable * rate + step) / (2 * step) * rules.rounding.cents

@@ -85,7 +85,7 @@ fn warn(lines: Str) {
 fn print_rates(inputs: Inputs, floor: Floor) -> Plan {
   Loaded { budget, roll, ignored_columns } = load(inputs, floor.add)
   plan = Plan.new(budget, roll)
-  io.with_stdout(print => print(report.hearing_report(budget, roll, plan)))
+  io.with_stdout(print => print(layout.hearing_report(budget, roll, plan)))
   warn(ignored_columns.warnings())
   plan
 }

@@ -1,80 +1,79 @@
-// The report for the hearing.
-import unicode { Align }
-import ./areas { Area, area_name, areas_of }
-import ./billing { Rules }
+// What the hearing's report says in either layout. Each layout makes its own tables from this.
+import ./areas { Area, areas_of }
 import ./budget { Budget, Change }
 import ./levy { exact_revenue }
-import ./money { Cents, dollar_change, dollars }
+import ./money { Cents, dollars }
 import ./plain_text { line_of }
 import ./plan { Plan }
 import ./roll { Parcel, Roll }
 import ./typical
 
-// What the report is about. `examples` are the places of the typical parcels, by area and then by
-// class. They're chosen at `plan`'s rates, and every amendment shows the same ones.
-type Hearing {
-  budget: read Budget,
-  roll: read Roll,
-  plan: read Plan,
-  areas: List<Area>,
-  examples: List<Size>,
+// A typical parcel, with the name of its class and its bill at the run's rates.
+pub data Example { place: Size, parcel: read Parcel, class: Str, bill: Cents }
+
+// What the report is about. `examples` go by area and then by class. They're chosen at `plan`'s
+// rates, and every amendment shows the same ones.
+pub type Hearing {
+  pub readonly budget: read Budget,
+  pub readonly roll: read Roll,
+  pub readonly plan: read Plan,
+  pub readonly areas: List<Area>,
+  pub readonly examples: List<Example>,
 }
 
-fn Hearing.new(budget: Budget, roll: Roll, plan: Plan) -> Hearing {
+pub fn Hearing.new(budget: Budget, roll: Roll, plan: Plan) -> Hearing {
   areas = areas_of(roll.parcels)
-  examples =
+  places =
     areas.flat_map(area => typical.typical_parcels(area.places, roll, plan, budget.classes.size))
+  var examples = List<Example>()
+  for place in places {
+    parcel = roll.parcels[place]
+    class = budget.classes[parcel.class].name
+    examples.push(Example { place, parcel, class, bill: plan.bill_total(place) })
+  }
+
   Hearing { budget, roll, plan, areas, examples }
 }
 
-// The first `labels` columns are aligned left, and the figures after them right.
-fn table_of(rows: [List<Text>], labels: Int) -> Text {
-  var alignments = List.filled(labels, Align.left)
-  alignments.grow_to(rows[0].size, Align.right)
-  unicode.format_table(rows, alignments)
-}
-
-fn heading(budget: Budget, roll: Roll) -> Text {
-  parcels = roll.parcels.size.with_noun("parcel", "parcels")
-  value = dollars(roll.parcels.sum(parcel => i128(parcel.value)))
-  taxable = if budget.is_uniform() {
-    ", of which {dollars(roll.taxable_total(0))} is taxable"
-  } else {
-    ""
-  }
-
-  rules = budget.rules
+// `after_worth` goes at the end of the sentence that says what the parcels are worth.
+pub fn Hearing.heading(self, after_worth: Str = "") -> Text {
+  parcels = @roll.parcels.size.with_noun("parcel", "parcels")
+  value = dollars(@roll.parcels.sum(parcel => i128(parcel.value)))
+  rules = @budget.rules
   per = "${rules.per.with_commas()} of taxable value"
-  var text = line_of(budget.town)
-  text += "{parcels} worth {value}{taxable}.\n"
+  var text = line_of(@budget.town)
+  text += "{parcels} worth {value}{after_worth}.\n"
   text += "Rates are per {per}, and charges are rounded to the {rules.rounding.name}.\n"
-  for name in budget.adopted { text += line_of("Adopted: {name}") }
+  for name in @budget.adopted { text += line_of("Adopted: {name}") }
   text
 }
 
-// One row of a table of rates, for a fund or for the whole town.
-type Figures { name: Str, rate: i128, need: Cents, revenue: Cents }
+// The rows of a table that has some for funds, and then one for the whole town.
+pub data FundRows<T> { funds: List<T>, total: T }
 
-// A row for each fund, and then one for their total.
-fn figures_of(plan: Plan) -> List<Figures> {
-  claim result.size == plan.funds.size + 1
+// One row of a table of rates.
+pub data Figures { name: Str, rate: i128, need: Cents, revenue: Cents }
+
+pub fn Figures.surplus(self) -> Cents { @revenue - @need }
+
+pub fn figures_of(plan: Plan) -> FundRows<Figures> {
+  claim result.funds.size == plan.funds.size
   claim every at, line in plan.funds {
-    result[at].name == line.fund.name
-      and result[at].need == line.fund.need
-      and result[at].rate == line.levy.rate
-      and result[at].revenue == exact_revenue(plan.rules, line.base, line.levy.rate)
+    result.funds[at].name == line.fund.name
+      and result.funds[at].need == line.fund.need
+      and result.funds[at].rate == line.levy.rate
+      and result.funds[at].revenue == exact_revenue(plan.rules, line.base, line.levy.rate)
   }
 
-  // The last row is the sum of the others, and its revenue is what the bills add up to.
-  spec funds = result[..plan.funds.size]
-  spec total = result[plan.funds.size]
-  claim total.rate == funds.sum(row => row.rate) and total.need == funds.sum(row => row.need)
-  claim total.revenue == funds.sum(row => row.revenue)
-  claim total.revenue == plan.billed()
+  // The total is the sum of the other rows, and its revenue is what the bills add up to.
+  claim result.total.rate == result.funds.sum(row => row.rate)
+    and result.total.need == result.funds.sum(row => row.need)
+  claim result.total.revenue == result.funds.sum(row => row.revenue)
+  claim result.total.revenue == plan.billed()
 
-  var rows = List<Figures>()
+  var funds = List<Figures>()
   for line in plan.funds {
-    rows.push(Figures {
+    funds.push(Figures {
       name: line.fund.name,
       rate: line.levy.rate,
       need: line.fund.need,
@@ -82,37 +81,37 @@ fn figures_of(plan: Plan) -> List<Figures> {
     })
   }
 
-  rows.push(Figures {
-    name: "Total",
-    rate: plan.rate(),
-    need: plan.need(),
-    revenue: plan.revenue(),
-  })
-
-  rows
+  total = Figures { name: "Total", rate: plan.rate(), need: plan.need(), revenue: plan.revenue() }
+  FundRows { funds, total }
 }
 
-fn Hearing.rate_table(self) -> Text {
-  is_uniform = @budget.is_uniform()
-  var header: List<Text> = ["Fund"]
-  if not is_uniform { header += ["Paid by", "Taxable"] }
-  var rows: List<List<Text>> = [header + ["Rate", "Needs", "Raises", "Surplus"]]
-  for at, row in figures_of(@plan) {
-    var cells: List<Text> = [row.name]
-    rate = @plan.rules.rate_text(row.rate)
-    if is_uniform {
-      cells.push(rate)
-    } else if @budget.funds.get(at) is some(fund) {
-      paid_by = if fund.district is some(district) { @budget.districts[district] } else { "Town" }
-      cells += [paid_by, dollars(@roll.taxable_total(at)), rate]
-    } else {
-      cells += ["", "", ""]  // Perhaps nobody pays the sum of all the rates.
-    }
+// The figures that an amendment would bring, and how far they'd move.
+pub data Effect { after: Figures, need_change: Cents, rate_change: i128 }
 
-    rows.push(cells + [dollars(row.need), dollars(row.revenue), dollars(row.revenue - row.need)])
+fn Effect.between(before: Figures, after: Figures) -> Effect {
+  Effect { after, need_change: after.need - before.need, rate_change: after.rate - before.rate }
+}
+
+// Leaves out the funds that the amendment doesn't change.
+pub fn effects_of(plan: Plan, amended: Plan) -> FundRows<Effect> {
+  before = figures_of(plan)
+  after = figures_of(amended)
+  var funds = List<Effect>()
+  for at, row in after.funds {
+    if row.need != before.funds[at].need { funds.push(Effect.between(before.funds[at], row)) }
   }
 
-  table_of(rows, labels: if is_uniform { 1 } else { 2 })
+  FundRows { funds, total: Effect.between(before.total, after.total) }
+}
+
+// A rate or a bill under an amendment, and how far it would move.
+pub data Shift { after: i128, change: i128 }
+
+pub fn Shift.between(before: i128, after: i128) -> Shift { Shift { after, change: after - before } }
+
+// One for each of the examples.
+pub fn Hearing.bill_shifts(self, amended: Plan) -> List<Shift> {
+  @examples.map(example => Shift.between(example.bill, amended.bill_total(example.place)))
 }
 
 // A sentence for each fund that its ceiling holds back.
@@ -129,113 +128,25 @@ pub fn shortfalls(plan: Plan) -> Text {
   text
 }
 
-fn Hearing.area_table(self) -> Text {
-  var rows: List<List<Text>> = [["Area", "Parcels", "Rate"]]
-  for area in @areas {
-    rate = @plan.rules.rate_text(@plan.rate_in(area.districts))
-    rows.push([area_name(area.districts, @budget), area.places.size.with_commas(), rate])
-  }
-
-  table_of(rows, labels: 1)
-}
-
-// The headings of the cells that `labels_of` gives.
-fn Hearing.label_headings(self) -> List<Text> {
-  if @budget.is_uniform() { ["Typical property"] } else { ["Typical property", "Area"] }
-}
-
-fn Hearing.labels_of(self, parcel: Parcel) -> List<Text> {
-  class = @budget.classes[parcel.class].name
-  if @budget.is_uniform() { [class] } else { [class, area_name(parcel.districts, @budget)] }
-}
-
-fn Hearing.typical_table(self) -> Text {
-  var header = @label_headings() + ["Parcel", "Value"]
-  if @budget.is_uniform() { header.push("Taxable") }
-  var rows: List<List<Text>> = [header + ["Bill"]]
-  for place in @examples {
-    parcel = @roll.parcels[place]
-    var cells = @labels_of(parcel) + [parcel.id, dollars(parcel.value)]
-    if @budget.is_uniform() { cells.push(dollars(@roll.taxable(place, 0))) }
-    rows.push(cells + [dollars(@plan.bill_total(place))])
-  }
-
-  table_of(rows, labels: @label_headings().size + 1)
-}
-
-// The cells under "New rate" and "Change".
-fn rate_change(rules: Rules, before: i128, after: i128) -> List<Text> {
-  [rules.rate_text(after), money.signed(after - before, rules.rate_text(after - before))]
-}
-
-// Leaves out the funds that the amendment doesn't change.
-fn Hearing.rate_changes(self, amended: Plan) -> Text {
-  var rows: List<List<Text>> = [["Fund", "Needs", "New rate", "Change", "Raises", "Surplus"]]
-  before = figures_of(@plan)
-  for at, row in figures_of(amended) {
-    is_total = at == @plan.funds.size
-    if row.need == before[at].need and not is_total { continue }
-    var cells: List<Text> = [row.name, dollar_change(row.need - before[at].need)]
-    if is_total and not @budget.is_uniform() {
-      cells += ["", ""]
-    } else {
-      cells += rate_change(@plan.rules, before[at].rate, row.rate)
-    }
-
-    rows.push(cells + [dollars(row.revenue), dollars(row.revenue - row.need)])
-  }
-
-  table_of(rows, labels: 1)
-}
-
-fn Hearing.area_changes(self, amended: Plan) -> Text {
-  var rows: List<List<Text>> = [["Area", "New rate", "Change"]]
-  for area in @areas {
-    rates = rate_change(@plan.rules, @plan.rate_in(area.districts), amended.rate_in(area.districts))
-    rows.push([area_name(area.districts, @budget)] + rates)
-  }
-
-  table_of(rows, labels: 1)
-}
-
-fn Hearing.bill_changes(self, amended: Plan) -> Text {
-  var rows: List<List<Text>> = [@label_headings() + ["New bill", "Change"]]
-  for place in @examples {
-    before = @plan.bill_total(place)
-    after = amended.bill_total(place)
-    rows.push(@labels_of(@roll.parcels[place]) + [dollars(after), dollar_change(after - before)])
-  }
-
-  table_of(rows, labels: @label_headings().size)
-}
-
-fn Hearing.effects(self, changes: [Change]) -> Text {
+fn Hearing.outcome_of(self, changes: [Change], tables_for: fn(Plan) -> List<Text>) -> Text {
   // Cuts that are possible one at a time may not be together.
   amended = @plan.amended(changes) catch e { return line_of("That isn't possible: {e.message}.") }
-
-  var tables: List<Text> = [@rate_changes(amended) + shortfalls(amended)]
-  if not @budget.is_uniform() { tables.push(@area_changes(amended)) }
-  tables.push(@bill_changes(amended))
-  tables.join("\n")
+  tables_for(amended).join("\n")
 }
 
-pub fn hearing_report(budget: Budget, roll: Roll, plan: Plan) -> Text {
-  proved require plan.is_for(budget, roll)
-
-  hearing = Hearing.new(budget, roll, plan)
-  var sections: List<Text> = [heading(budget, roll), hearing.rate_table() + shortfalls(plan)]
-  if not budget.is_uniform() { sections.push(hearing.area_table()) }
-  sections.push(hearing.typical_table())
-  for amendment in budget.amendments {
-    sections.push(line_of("== Amendment: {amendment.name} ==") + hearing.effects(amendment.changes))
+// A section for each amendment, which has the tables that `tables_for` makes from its plan.
+pub fn Hearing.amendment_sections(self, tables_for: fn(Plan) -> List<Text>) -> List<Text> {
+  var sections = List<Text>()
+  for amendment in @budget.amendments {
+    title = line_of("== Amendment: {amendment.name} ==")
+    sections.push(title + @outcome_of(amendment.changes, tables_for))
   }
 
   // Each rate is rounded up to a printable one, so the separate effects needn't add up to this.
-  if budget.amendments.size > 1 {
-    sections.push(
-      "== All the amendments together ==\n" + hearing.effects(budget.proposed_changes())
-    )
+  if @budget.amendments.size > 1 {
+    title = "== All the amendments together ==\n"
+    sections.push(title + @outcome_of(@budget.proposed_changes(), tables_for))
   }
 
-  sections.join("\n")
+  sections
 }
