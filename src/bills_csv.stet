@@ -50,21 +50,22 @@ pub fn write_bills(
   proved require plan.is_for(budget, roll)
 
   var writer = csv.Writer.for_programs(',', line_ending: :lf)
-  writer.write_row(columns.map(column => name_cell(column.heading)))
+  for column in columns { writer.write_cell(name_cell(column.heading)) }
+  writer.end_row()
   print(writer.take_text())
   for place, parcel in roll.parcels {
     bill = plan.bill(place, parcel.estimate)
     for column in columns {
-      writer.write_cell(match column.cell {
-        :parcel => name_cell(parcel.id)
-        :class => name_cell(budget.classes[parcel.class].name)
-        :area => name_cell(area_name(parcel.districts, budget))
-        :value => plain(parcel.value)
-        :taxable(fund) => plain(roll.taxable(place, fund))
-        :charge(fund) => plain(bill.charges[fund])
-        :total => plain(bill.total)
-        :installment(at) => plain(bill.installments[at])
-      })
+      match column.cell {
+        :parcel => writer.write_cell(name_cell(parcel.id))
+        :class => writer.write_cell(name_cell(budget.classes[parcel.class].name))
+        :area => writer.write_cell(name_cell(area_name(parcel.districts, budget)))
+        :value => writer.write_cell(plain(parcel.value))
+        :taxable(fund) => writer.write_cell(plain(roll.taxable(place, fund)))
+        :charge(fund) => writer.write_cell(plain(bill.charges[fund]))
+        :total => writer.write_cell(plain(bill.total))
+        :installment(at) => writer.write_cell(plain(bill.installments[at]))
+      }
     }
 
     writer.end_row()

@@ -31,10 +31,11 @@ pub fn parse_amount(text: Str) -> Amount? {
 pub fn fixed_point(units: i128, places: Int) -> Text {
   require places >= 0
 
-  sign = if units < 0 { "-" } else { "" }
-  digits = units.abs().text().pad_start(places + 1, '0')
-  point = digits.size - places
-  if places == 0 { "{sign}{digits}" } else { "{sign}{digits[..point]}.{digits[point..]}" }
+  var text = units.abs().text()
+  if text.size <= places { text = text.pad_start(places + 1, '0') }
+  if places > 0 { text.insert(text.size - places, ".") }
+  if units < 0 { text.insert(0, "-") }
+  text
 }
 
 // Writes an amount for a spreadsheet, as in 1234.50.
