@@ -1,59 +1,148 @@
 # Town Tax Rate Setter
 
-`taxrate` finds the lowest printable property tax rate that pays for each fund in a town's budget.
-It works out every parcel's rounded bill for each rate that it tries, so the revenue that it reports
-is what the bills really add up to. It also shows what each proposed amendment would do.
+`taxrate` is for the clerk of a small town at a budget hearing. It finds the lowest printable
+property tax rate that pays for each fund in the budget, and shows what each proposed amendment
+would do to the rates and to a typical bill. It works out every parcel's rounded bill for each rate
+that it tries, so the revenue that it reports is what the bills really add up to.
+
+## A first example
+The program reads two files. The *budget* says what the town has to raise. This one is
+[example/small.json](example/small.json):
+
+    {
+      "town": "Cedar",
+      "rate_decimals": 2,
+      "installments": 2,
+      "classes": [{ "name": "Home" }],
+      "exemptions": [{ "name": "Homestead", "amount": 25000 }],
+      "funds": [
+        { "name": "General", "needs": 3000 },
+        { "name": "Highway", "needs": 1000 }
+      ],
+      "amendments": [{ "name": "Another snowplow", "changes": { "Highway": 400 } }]
+    }
+
+The *roll* lists the parcels that are taxed. This one is [example/small.csv](example/small.csv):
+
+    parcel,class,value,exemptions
+    1 Oak St,Home,150000,Homestead
+    2 Oak St,Home,98500,
+    3 Oak St,Home,240000,Homestead
+
+From the top of the project, build the program and ask it for the rates:
 
     stet release -o out/taxrate
+    out/taxrate rates example/small.json example/small.csv
 
-    # The rates, the surplus, typical bills, and each amendment's effect
-    out/taxrate rates example/budget.json example/parcels.csv
+It prints this report for the hearing:
 
-    # A question from the floor: what would $2,500 more for the highways do?
-    out/taxrate rates example/budget.json example/parcels.csv --add Highway=2500
+    Cedar
+    3 parcels worth $488,500.00, of which $438,500.00 is taxable.
+    Rates are per $1,000 of taxable value, and charges are rounded to the cent.
 
-    # Every bill and its installments as CSV, after an amendment has passed
-    out/taxrate bills example/budget.json example/parcels.csv --adopt "Another snowplow"
+    Fund     Rate      Needs     Raises  Surplus
+    General  6.85  $3,000.00  $3,003.73    $3.73
+    Highway  2.29  $1,000.00  $1,004.17    $4.17
+    Total    9.14  $4,000.00  $4,007.90    $7.90
 
-Part of what the first one prints:
-
-    Fund      Rate       Needs      Raises  Surplus
-    General   8.69  $52,400.00  $52,447.32   $47.32
-    Highway   5.27  $31,750.00  $31,806.37   $56.37
-    Library   0.70   $4,200.00   $4,224.77   $24.77
-    Total    14.66  $88,350.00  $88,478.46  $128.46
+    Typical property  Parcel          Value      Taxable       Bill
+    Home              1 Oak St  $150,000.00  $125,000.00  $1,142.50
 
     == Amendment: Another snowplow ==
-    Fund          Needs  New rate  Change      Raises  Surplus
-    Highway  +$6,500.00      6.34   +1.07  $38,264.21   $14.21
-    Total    +$6,500.00     15.73   +1.07  $94,936.30   $86.30
+    Fund        Needs  New rate  Change     Raises  Surplus
+    Highway  +$400.00      3.20   +0.91  $1,403.20    $3.20
+    Total    +$400.00     10.05   +0.91  $4,406.93    $6.93
 
     Typical property   New bill    Change
-    Residential       $3,745.31  +$254.76
+    Home              $1,256.25  +$113.75
 
-Both commands take `--adopt`. It can be repeated, and so can `--add`, where `Library=-500` is a cut.
-The exit code is 0 if every fund is paid for, 1 if a ceiling leaves one short, 2 for a mistake in
-the input, and 3 if the output couldn't be written. A pipe that's closed early gives 141.
+Each fund has its own rate, and its charge on a bill is rounded by itself. The surplus is there
+because the next lower rate would fall short. The typical property is the one with the median bill
+in its class.
 
-A spreadsheet must open the bills as comma-separated. A name that starts like a formula gets a `'`
-in front, but nothing is put inside a name, so splitting at a semicolon or another sign could make a
-formula of part of one. Only a cell that needs quotes has them.
+To get every bill as CSV, run the other command:
+
+    out/taxrate bills example/small.json example/small.csv
+
+It prints a row for each parcel:
+
+    Parcel,Class,Value,Taxable,General tax,Highway tax,Bill,Installment 1,Installment 2
+    1 Oak St,Home,150000.00,125000.00,856.25,286.25,1142.50,571.25,571.25
+    2 Oak St,Home,98500.00,98500.00,674.73,225.57,900.30,450.15,450.15
+    3 Oak St,Home,240000.00,215000.00,1472.75,492.35,1965.10,982.55,982.55
+
+A bill is split evenly into its installments, and the earliest ones take the odd cents, even if its
+charges are in whole dollars.
+
+## Amendments
+To answer a question from the floor, give `rates` an `--add`, which it shows as one more amendment.
+The option can be repeated, and `--add General=-500` asks about a cut.
+
+    out/taxrate rates example/small.json example/small.csv --add Highway=250
+
+Once an amendment in the budget has passed, name it with `--adopt`. Both commands take that option,
+and it can be repeated too.
+
+    out/taxrate bills example/small.json example/small.csv --adopt "Another snowplow"
+
+## The budget
+The budget is JSON, and its amounts are dollars, up to a trillion each.
+[example/budget.json](example/budget.json) is a fuller one, with several classes and ceilings, and
+its roll is [example/parcels.csv](example/parcels.csv).
+
+| Key | Meaning |
+|-|-|
+| `town` | The report's title |
+| `rate_per` | Rates are dollars per `1000` (the default) or per `100` of taxable value |
+| `rate_decimals` | How many decimals a rate may have, from 0 to 6 |
+| `round_to` | Each fund's charge on a bill is rounded to the `"cent"` (the default) or `"dollar"` |
+| `installments` | How many payments a bill is split into, from 1 (the default) to 365 |
+| `estimates` | `true` if the first installment is each parcel's `estimate` in the roll, or `false` (the default) |
+| `classes` | Each has a `name`, and may have an `assessed_percent` of value, which is otherwise 100 |
+| `districts` | Optional. Each has a `name` |
+| `exemptions` | Optional. Each has a `name`, and an `amount` or a `percent` off the assessed value. It counts for the `funds` that it lists, or without that key for all |
+| `funds` | Each has a `name` and what it `needs`, and may have a `ceiling` on its rate. If it names a `district`, only parcels there pay it |
+| `amendments` | Optional. Each has a `name`, and `changes` to what the named funds need |
+
+## The roll
+The roll is UTF-8 CSV. It needs the columns `parcel`, `class`, `value` and `exemptions`. It also
+needs `districts` if the budget lists any, and `estimate` if `estimates` is true. Other columns are
+ignored. A value may be written as `250000` or `"$250,000.00"`, and semicolons separate a parcel's
+exemptions or districts. A run is refused if some fund has no taxable value at all.
+
+Names match whatever their case, their invisible marks, or the kind or length of their gaps, and a
+parcel that's listed twice is refused. A parcel's name is printed without the spaces and invisible
+marks around it.
+
+Don't type a ditto mark (`"`) in the roll, since CSV takes all that's between two of them for one
+cell. Both commands refuse a cell, in any column, that holds a line break and begins, spaces aside,
+with a comma or a line break. Other cells of several lines, such as mailing addresses, are fine.
+
+### Mistakes that aren't caught
+- A subtotal row that has a class is billed as a parcel, which makes the rates too low.
+- A roll that's cut short may go unnoticed, so check the report's count of parcels and their worth.
+- A ditto mark with words after it, as in `" Jr`, may pass for the start of a cell of several lines.
+  The rows down to the next mark then get no bills.
+- A percentage of `0.6` means 0.6%. For 60%, write `60`.
 
 ## Districts, and exemptions for only some funds
-In [example/districts.json](example/districts.json), only the village pays for its streetlights, and
-a veteran's exemption counts for the town but not the school. These are parts of it:
+A fund can be paid by just one district, and an exemption can count for just some funds. In
+[example/districts.json](example/districts.json), only the village pays for its streetlights, and a
+veteran's exemption counts for the town but not the school. These are the entries that say so:
 
     "districts": [{ "name": "Village" }, { "name": "North Fire" }, { "name": "South Fire" }]
     { "name": "Veteran", "percent": 15, "funds": ["General", "Streetlights"] }
     { "name": "Streetlights", "needs": 450, "district": "Village" }
 
-Its roll, [example/districts.csv](example/districts.csv), says which districts each parcel is in:
+Its roll, [example/districts.csv](example/districts.csv), says which districts each parcel is in, as
+in this row:
 
     parcel,class,value,exemptions,districts
     1 Main St,Residential,200000,Homestead;Veteran,Village;North Fire
-    7 Far Ln,Farm,120500,,
 
-Part of what `out/taxrate rates example/districts.json example/districts.csv` prints:
+Parcels in exactly the same districts make up an *area*, which has its own rate and typical
+properties. With districts or limited exemptions, the report is printed by area. These are the first
+two tables from `out/taxrate rates example/districts.json example/districts.csv`:
 
     Fund          Paid by           Taxable   Rate       Needs      Raises  Surplus
     General       Town        $1,220,400.00   4.92   $6,000.00   $6,004.38    $4.38
@@ -69,9 +158,7 @@ Part of what `out/taxrate rates example/districts.json example/districts.csv` pr
     South Fire                  2  18.25
     Village + North Fire        3  19.23
 
-Parcels in exactly the same districts make up an area, which has its own rate and typical
-properties. The bills give each parcel's area, and its taxable value for each fund. A budget with no
-districts and no `funds` on any exemption prints as in the first example.
+The bills then give each parcel's area, and its taxable value for each fund.
 
 ## When the first installment was an estimate
 If the town sent the first installment before the rates were set, put `"estimates": true` in the
@@ -89,60 +176,35 @@ charges, the report and the bills' columns stay the same. With three installment
 | 250.00 | 300 | 250.00 | 0.00 | 0.00 |
 
 No installment is ever negative, so an estimate that's above its bill is cut down to the bill, as in
-the last row. `bills` names each such parcel on standard error, in case a refund is due. That doesn't
-change the exit code.
-
-    The estimate for 2 Main St is $50.00 above its bill, so its first installment is $250.00.
+the last row. There's no credit, but `bills` warns of it, in case a refund is due.
 
 With `estimates`, both commands refuse a budget that has only one installment, a roll whose
 `estimate` column is missing or there twice, and an estimate that isn't from 0 to a trillion.
 
-## The two files
-The budget is JSON, as in [example/budget.json](example/budget.json). Amounts are dollars, up to a
-trillion each.
+## Opening the bills
+A spreadsheet must open the bills as comma-separated. A name that starts like a formula gets a `'`
+in front, but nothing is put inside a name, so splitting at a semicolon or another sign could make a
+formula of part of one. Only a cell that needs quotes has them.
 
-| Key | Meaning |
-|-|-|
-| `town` | The report's title |
-| `rate_per` | Rates are dollars per `1000` (the default) or per `100` of taxable value |
-| `rate_decimals` | How many decimals a rate may have, from 0 to 6 |
-| `round_to` | Each fund's charge on a bill is rounded to the `"cent"` (the default) or `"dollar"` |
-| `installments` | How many payments a bill is split into, from 1 (the default) to 365 |
-| `estimates` | `true` if the first installment is each parcel's `estimate` in the roll, or `false` (the default) |
-| `classes` | Each has a `name`, and may have an `assessed_percent` of value, which is otherwise 100 |
-| `districts` | Optional. Each has a `name` |
-| `exemptions` | Optional. Each has a `name`, and an `amount` or a `percent` off the assessed value. It counts for the `funds` that it lists, or without that key for all |
-| `funds` | Each has a `name` and what it `needs`, and may have a `ceiling` on its rate. If it names a `district`, only parcels there pay it |
-| `amendments` | Optional. Each has a `name`, and `changes` to what the named funds need |
+## Exit codes and warnings
+The exit code is 0 if every fund is paid for, 1 if a ceiling leaves one short, 2 for a mistake in
+the input, and 3 if the output couldn't be written. A pipe that's closed early gives 141. A
+shortfall under an amendment that's only proposed doesn't change the code.
 
-The parcels are UTF-8 CSV, as in [example/parcels.csv](example/parcels.csv), with the columns
-`parcel`, `class`, `value` and `exemptions`, `districts` if the budget lists any, and `estimate` if
-`estimates` is true. Other columns are ignored. A value may be written as `250000` or
-`"$250,000.00"`, and semicolons separate a parcel's exemptions or districts. A run is refused if
-some fund has no taxable value at all.
+Warnings go to standard error, and only a shortfall changes the exit code. There are three kinds,
+which come in this order:
 
-Names match whatever their case, their invisible marks, or the kind or length of their gaps, and a
-parcel that's listed twice is refused. A parcel's name is printed without the spaces and invisible
-marks around it.
+1. Both commands warn if the budget leaves out `districts` or `estimates`, but that column of the
+   roll has a cell that isn't blank. If the column is meant to be ignored, write `"districts": []`
+   or `"estimates": false`.
+2. `bills` names each fund that its ceiling leaves short. `rates` says that in its report.
+3. `bills` names each parcel whose estimate is above its bill.
 
-If the budget leaves out `districts` or `estimates`, but that column of the roll has a cell that
-isn't blank, both commands say so on standard error, before any other warning. The output and the
-exit code are the same. If the column is meant to be ignored, write `"districts": []` or
-`"estimates": false`. A run that's refused has no such warning.
+They look like this:
 
     The roll's districts column is ignored, since the budget has no "districts".
-    The roll's estimate column is ignored, since the budget has no "estimates".
-
-Don't type a ditto mark (`"`) in the roll, since CSV takes all that's between two of them for one
-cell. Both commands refuse a cell, in any column, that holds a line break and begins, spaces aside,
-with a comma or a line break. Other cells of several lines, such as mailing addresses, are fine.
-
-### Mistakes that aren't caught
-- A subtotal row that has a class is billed as a parcel, which makes the rates too low.
-- A roll that's cut short may go unnoticed, so check the report's count of parcels and their worth.
-- A ditto mark with words after it, as in `" Jr`, may pass for the start of a cell of several lines.
-  The rows down to the next mark then get no bills.
-- A percentage of `0.6` means 0.6%. For 60%, write `60`.
+    General is $2.00 short: it needs a rate of 5.00, and its ceiling allows 4.99.
+    The estimate for 2 Main St is $50.00 above its bill, so its first installment is $250.00.
 
 ## What's proved, and what's tested
 The proofs cover the step from the input, once it has been read, to the rates and bills. Most of the
@@ -203,21 +265,23 @@ that gives an answer, provided that Stet's own libraries do what they claim.
 - If no fund needs more than before, no rate or bill is higher.
 
 **Only tested**
-- Reading the files and options: that valid ones are accepted, that each row becomes one parcel,
-  which column a cell comes from, what a written amount or list means, and which names are the same.
-- That ditto marks are refused, and that each name is in the bills as it was given.
-- That what was read reaches the calculation unchanged, such as the budget's settings, its classes'
-  percentages, what its exemptions are worth, and the `--adopt`s.
-- That a fund is only said to have nothing to tax if that's so, and which fund is named.
-- That the report asks for each area's typical parcels at the run's rates, and keeps them for every
-  amendment.
-- That the earliest installments take the odd cents.
-- That `bills` prints exactly one row for each parcel.
-- The warnings: which columns are named as ignored, which funds as short, which estimates as too
-  high, and by how much.
-- The totals of value and taxable value, the Change and Surplus columns, and the changes in needs.
-- The rest of the printing: which layout is used, which figure goes in which cell, which amendment
-  goes under which heading, the areas' names, and the exit code that stands for each outcome.
+- Reading the files and options is only tested. The tests check that valid ones are accepted, that
+  each row becomes one parcel, which column a cell comes from, what a written amount or list means,
+  and which names are the same.
+- They check that ditto marks are refused, and that each name is in the bills as it was given.
+- They check that what was read reaches the calculation unchanged, such as the budget's settings,
+  its classes' percentages, what its exemptions are worth, and the `--adopt`s.
+- They check that a fund is only said to have nothing to tax if that's so, and which fund is named.
+- They check that the report asks for each area's typical parcels at the run's rates, and keeps them
+  for every amendment.
+- They check that the earliest installments take the odd cents, and that `bills` prints exactly one
+  row for each parcel.
+- The warnings are only tested: which columns are named as ignored, which funds as short, which
+  estimates as too high, and by how much.
+- So are the totals of value and taxable value, the Change and Surplus columns, and the changes in
+  needs.
+- So is the rest of the printing: which layout is used, which figure goes in which cell, which
+  amendment goes under which heading, the areas' names, and the exit code for each outcome.
 
 For those, tests compare all that both commands print, and their exit codes, with a model that tries
 every rate. Its towns are tiny, with three funds, up to three districts, two exemptions that may be
@@ -230,3 +294,12 @@ funds and ten amendments, those parcels take about a second.
 **Checked at run time**
 - Outside the search for the rates, an overflow or a bad index stops the program, and never gives a
   wrong figure.
+
+## Working on the code
+`stet prove --thorough` proves the claims, and `stet test --thorough --scripts` runs the tests.
+[NOTES.md](NOTES.md) has the rules that must always hold, and the finer ones that aren't given here.
+
+In src/, a run starts at main.stet. It reads the budget with budget_file.stet and the roll with
+roll_file.stet. Then roll.stet works out the taxable values, and plan.stet the rates and the bills.
+layout.stet chooses between uniform_layout.stet and area_layout.stet, each of which has every table
+and column that it prints.

@@ -36,8 +36,26 @@ expect_text err 'the output is incomplete'
 expect_exit 0 "$PROGRAM" --help
 expect_text out usage
 
-# The figures that README.md shows for the examples.
 example=$(dirname "$0")/../example
+
+# README.md has the whole of this file, as an indented block.
+expect_in_readme() {
+  case $(cat "$example/../README.md") in
+    *"$(sed 's/^./    &/' "$1")"*) ;;
+    *) echo "README.md doesn't show this: $(cat "$1")"; exit 1 ;;
+  esac
+}
+
+# Its first example runs as shown.
+expect_in_readme "$example/small.json"
+expect_in_readme "$example/small.csv"
+for command in rates bills; do
+  expect_exit 0 "$PROGRAM" "$command" "$example/small.json" "$example/small.csv"
+  expect_text out '1 Oak St'
+  expect_in_readme out
+done
+
+# The larger examples that it links to.
 expect_exit 0 "$PROGRAM" rates "$example/budget.json" "$example/parcels.csv"
 expect_text out 'Total    14.66  $88,350.00  $88,478.46  $128.46'
 expect_text out 'Residential       $3,745.31  +$254.76'
