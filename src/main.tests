@@ -1,21 +1,21 @@
-// These tests run the real main on a town that's small enough to check by hand. Its taxable values
-// are $80,000, $130,000, $0 and $40,500.
+// These tests run the real main. Most are set in Elm Hill, which is small enough to check by hand.
+// Its taxable values are $80,000, $130,000, $0 and $40,500.
 import random
 import server/scenarios { CommandResult, run_command, start_command, write_file }
 import ./alder { alder, alder_with }
 import ./harness { header, in_town, refused, run_on }
 import ./model { Account, Lot, Motion, Question, Questions, Scope, Split, Town }
 
-const budget_json = """
+const elm_hill = """
   \{
-    "town": "Alder", "rate_decimals": 2, "installments": 2,
+    "town": "Elm Hill", "rate_decimals": 2, "installments": 2,
     "classes": [\{"name": "Home"}, \{"name": "Farm", "assessed_percent": 50}, \{"name": "Shop"}],
     "exemptions": [\{"name": "Homestead", "amount": 20000}, \{"name": "Charity", "percent": 100}],
     "funds": [\{"name": "General", "needs": 2500}, \{"name": "Roads", "needs": 1000, "ceiling": 5}]
   }
   """
 
-const parcels_csv = """
+const elm_hill_parcels = """
   parcel,class,value,exemptions
   1 Elm,Home,100000,Homestead
   2 Elm,Home,130000,
@@ -24,10 +24,10 @@ const parcels_csv = """
   """
 
 test "the report gives each fund's rate and surplus, and the typical bills" with scenarios {
-  in_town(budget_json, parcels_csv, () => {
+  in_town(elm_hill, elm_hill_parcels, () => {
     expect run_command("rates budget parcels") == CommandResult {
       stdout: """
-        Alder
+        Elm Hill
         4 parcels worth $401,000.00, of which $250,500.00 is taxable.
         Rates are per $1,000 of taxable value, and charges are rounded to the cent.
 
@@ -46,8 +46,8 @@ test "the report gives each fund's rate and surplus, and the typical bills" with
 }
 
 test "a fund that's held back by its ceiling is reported, with exit code 1" with scenarios {
-  in_town(budget_json, parcels_csv, () => {
-    write_file("budget", budget_json.replace(`"ceiling": 5`, `"ceiling": 3.999`))
+  in_town(elm_hill, elm_hill_parcels, () => {
+    write_file("budget", elm_hill.replace(`"ceiling": 5`, `"ceiling": 3.999`))
     run = run_command("rates budget parcels")
     expect run.exit_code == 1
     expect run.stdout.contains(
@@ -57,7 +57,7 @@ test "a fund that's held back by its ceiling is reported, with exit code 1" with
 }
 
 test "the bills have a column for each fund and each installment" with scenarios {
-  in_town(budget_json, parcels_csv, () => {
+  in_town(elm_hill, elm_hill_parcels, () => {
     expect run_command("bills budget parcels") == CommandResult {
       stdout: """
         Parcel,Class,Value,Taxable,General tax,Roads tax,Bill,Installment 1,Installment 2
@@ -72,8 +72,8 @@ test "the bills have a column for each fund and each installment" with scenarios
 }
 
 test "bills that leave a fund short come with a warning" with scenarios {
-  in_town(budget_json, parcels_csv, () => {
-    write_file("budget", budget_json.replace(`"ceiling": 5`, `"ceiling": 3`))
+  in_town(elm_hill, elm_hill_parcels, () => {
+    write_file("budget", elm_hill.replace(`"ceiling": 5`, `"ceiling": 3`))
     run = run_command("bills budget parcels")
     expect run.exit_code == 1 and run.stdout.lines().size == 5
     expect run.stderr
@@ -132,8 +132,8 @@ test "bills in whole dollars may pay for a fund at a lower rate" with scenarios 
 // The owner has accepted this, as NOTES.md records.
 test "an exemption can push the rates up a step, and with them its own parcel's bill"
     with scenarios {
-  in_town(budget_json, parcels_csv, () => {
-    write_file("budget", budget_json.replace("20000", "1").replace(`, "ceiling": 5`, ""))
+  in_town(elm_hill, elm_hill_parcels, () => {
+    write_file("budget", elm_hill.replace("20000", "1").replace(`, "ceiling": 5`, ""))
     write_file("parcels", "parcel,class,value,exemptions\n1,Home,100000,")
     expect run_command("bills budget parcels").stdout.contains(",2500.00,1000.00,3500.00,")
     write_file("parcels", "parcel,class,value,exemptions\n1,Home,100000,Homestead")
@@ -142,19 +142,19 @@ test "an exemption can push the rates up a step, and with them its own parcel's 
 }
 
 test "a parcel's name can't run as a formula in a spreadsheet" with scenarios {
-  in_town(budget_json, parcels_csv, () => {
-    write_file("parcels", parcels_csv.replace("1 Elm", "=1+1"))
+  in_town(elm_hill, elm_hill_parcels, () => {
+    write_file("parcels", elm_hill_parcels.replace("1 Elm", "=1+1"))
     expect run_command("bills budget parcels").stdout.contains("'=1+1")
   })
 }
 
 test "a mistake is reported with its file" with scenarios {
-  in_town(budget_json, parcels_csv, () => {
+  in_town(elm_hill, elm_hill_parcels, () => {
     expect run_command("rates budget lost") == refused("lost: no such file or folder")
-    write_file("parcels", parcels_csv.replace("Charity", "Church"))
+    write_file("parcels", elm_hill_parcels.replace("Charity", "Church"))
     expect run_command("rates budget parcels")
       == refused(`parcels: line 4: the budget has no exemption named "Church"`)
-    write_file("budget", budget_json.replace("Roads", "General"))
+    write_file("budget", elm_hill.replace("Roads", "General"))
     expect run_command("rates budget parcels") == refused(`budget: fund "General" is listed twice`)
   })
 }
@@ -166,15 +166,15 @@ test "a value whose point may separate thousands is refused, with its line" with
 }
 
 test "a name can't send control codes to the terminal" with scenarios {
-  in_town(budget_json, parcels_csv, () => {
-    write_file("budget", budget_json.replace("Alder", `\u001b[2J`).replace("General", `\u001b[2J`))
+  in_town(elm_hill, elm_hill_parcels, () => {
+    write_file("budget", elm_hill.replace("Elm Hill", `\u001b[2J`).replace("General", `\u001b[2J`))
     run = run_command("{each("rates", "bills")} budget parcels")
     expect run.exit_code == 0 and not run.stdout.contains("\u{1b}")
   })
 }
 
 test "a reader that goes away ends the tool with 141" with scenarios {
-  in_town(budget_json, parcels_csv, () => {
+  in_town(elm_hill, elm_hill_parcels, () => {
     process = start_command("rates budget parcels")
     process.close_output()
     expect process.wait_for_exit(1m) == 141
@@ -188,7 +188,7 @@ fn propose(amendments: [(Str, Str, Int)]) {
   )
   write_file(
     "budget",
-    budget_json.replace(`"funds"`, "\"amendments\": [{entries.join(",")}], \"funds\""),
+    elm_hill.replace(`"funds"`, "\"amendments\": [{entries.join(",")}], \"funds\""),
   )
 }
 
@@ -196,7 +196,7 @@ fn propose(amendments: [(Str, Str, Int)]) {
 fn amendments_in(run: CommandResult) -> Text { run.stdout.cut_text("== ").1 else "" }
 
 test "each amendment is shown alone, and then all of them together" with scenarios {
-  in_town(budget_json, parcels_csv, () => {
+  in_town(elm_hill, elm_hill_parcels, () => {
     propose([("Snowplow", "Roads", 300), ("No fireworks", "General", -100)])
     run = run_command("rates budget parcels")
     expect run.exit_code == 0  // The shortfall is only in a proposal.
@@ -236,7 +236,7 @@ test "each amendment is shown alone, and then all of them together" with scenari
 }
 
 test "rival cuts that can't both be made are still shown one at a time" with scenarios {
-  in_town(budget_json, parcels_csv, () => {
+  in_town(elm_hill, elm_hill_parcels, () => {
     propose([("Deep cut", "Roads", -800), ("Small cut", "Roads", -300)])
     run = run_command("rates budget parcels")
     expect run.exit_code == 0 and run.stdout.count("New rate") == 2
@@ -311,7 +311,7 @@ test "a report can show a shortfall that's only proposed, and cuts that can't al
 }
 
 test "adopting an amendment brings the rates and bills that were shown for it" with scenarios {
-  in_town(budget_json, parcels_csv, () => {
+  in_town(elm_hill, elm_hill_parcels, () => {
     propose([("Snowplow", "Roads", 300), ("No fireworks", "General", -100)])
     run = run_command("rates budget parcels --adopt snowplow --adopt Snowplow")
     expect run.exit_code == 1
@@ -328,7 +328,7 @@ test "adopting an amendment brings the rates and bills that were shown for it" w
 }
 
 test "what can't be adopted is refused" with scenarios {
-  in_town(budget_json, parcels_csv, () => {
+  in_town(elm_hill, elm_hill_parcels, () => {
     propose([("A", "Roads", -800), ("B", "Roads", -300)])
     expect run_command("bills budget parcels --adopt C")
       == refused(`--adopt: the budget has no amendment named "C"`)
@@ -338,7 +338,7 @@ test "what can't be adopted is refused" with scenarios {
 }
 
 test "a question from the floor is answered as an amendment is" with scenarios {
-  in_town(budget_json, parcels_csv, () => {
+  in_town(elm_hill, elm_hill_parcels, () => {
     asked = run_command("rates budget parcels --add 'roads=+$1,000' --add Roads=-700")
     propose([("Roads +$1,000.00, Roads -$700.00", "Roads", 300)])
     expect asked.exit_code == 0 and asked == run_command("rates budget parcels")
@@ -346,7 +346,7 @@ test "a question from the floor is answered as an amendment is" with scenarios {
 }
 
 test "a question that makes no sense is refused" with scenarios {
-  in_town(budget_json, parcels_csv, () => {
+  in_town(elm_hill, elm_hill_parcels, () => {
     word = each("Roads", "Roads=", "Roads=plow", "Roads=--5")
     expect run_command("rates budget parcels --add {word}")
       == refused("--add: \"{word}\" isn't a fund and dollars, as in Highway=85000")

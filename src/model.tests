@@ -374,7 +374,7 @@ fn Town.shortfalls(self, funds: [Row]) -> Text {
   text
 }
 
-fn Town.forgotten(self) -> Text {
+fn Town.ignored_columns(self) -> Text {
   var text = ""
   if not @has_districts_key() and @lots.any(lot => lot.is_in != [false; 3]) {
     text += "The roll's districts column is ignored, since the budget has no \"districts\".\n"
@@ -586,13 +586,13 @@ pub fn Town.rates_command(self, questions: [Question]) -> CommandResult {
   CommandResult {
     exit_code: exit_code(funds),
     stdout: @report(funds, questions),
-    stderr: @forgotten(),
+    stderr: @ignored_columns(),
   }
 }
 
 pub fn Town.bills_command(self) -> CommandResult {
   if @budget_refusal() is some(refused) { return refused }
   funds = @fund_rows(@needs())
-  stderr = @forgotten() + @shortfalls(funds) + @excesses(funds)
+  stderr = @ignored_columns() + @shortfalls(funds) + @excesses(funds)
   CommandResult { exit_code: exit_code(funds), stdout: @bills(funds), stderr }
 }
